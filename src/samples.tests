@@ -1,6 +1,7 @@
 // Charts for the tests of several modules.
 import ./chart { Chart, Mood }
 import ./face { Face }
+import ./remark { Remark }
 
 pub fn face_of(word: Str) -> Face { Face.parse(word) else panic("the test's face is valid") }
 
@@ -32,4 +33,34 @@ pub fn stoic() -> Chart {
     "brittle --- calm sad calm",
     "sad ~~~ calm sad sad",
   ])
+}
+
+// Generated charts use few names and faces, so that lookalikes and long agreements are common.
+pub type SmallName = a | b | c
+pub data SmallMood { is_sad: Bool, good: SmallName?, bad: SmallName, joke: SmallName }
+pub type SmallChart = [SmallMood; 3]
+
+pub fn small_chart(moods: SmallChart) -> Chart {
+  var chart = Chart {}
+  for at, mood in moods {
+    chart.moods[SmallName.all[at].name] = Mood {
+      face: face_of(if mood.is_sad { "~~~" } else { "---" }),
+      good: mood.good.map(target => "{target.name}"),
+      bad: mood.bad.name,
+      joke: mood.joke.name,
+    }
+  }
+
+  chart
+}
+
+// Every run of up to this length, shortest first.
+pub fn all_runs(max_length: Int) -> List<List<Remark>> {
+  var runs: List<List<Remark>> = [[]], at = 0
+  while runs[at].size < max_length {
+    for remark in Remark.all { runs.push(runs[at] + [remark]) }
+    at += 1
+  }
+
+  runs
 }

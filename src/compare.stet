@@ -1,0 +1,156 @@
+// Compares how two moods behave, on the same chart or on two. Tests and hints both rest on this.
+//
+// It says the same remarks to both, and searches the pairs of moods that they get into, one length
+// of run at a time. There are only so many pairs, so a search that finds no new ones has covered
+// every run, however long.
+part proofs/compare
+
+import ./chart { Chart }
+import ./remark { Remark }
+
+pub type Comparison =
+  | same                      // Every run ends on the same face.
+  | differ(List<Remark>)      // This is a shortest run that ends on different faces.
+  | unfinished(List<Remark>)  // No run ends on different faces, but this one meets a blank arrow.
+
+// A mood from each chart.
+pub data Pair { left: Text, right: Text }
+
+// Both charts predict a face for the run, and the faces are different.
+pub spec fn tells_apart(left: Chart, right: Chart, start: Pair, run: [Remark]) -> Bool {
+  left.face_after(start.left, run) is some(left_face)
+    and right.face_after(start.right, run) is some(right_face)
+    and left_face != right_face
+}
+
+// Both charts predict the same face for the run.
+pub spec fn agree(left: Chart, right: Chart, start: Pair, run: [Remark]) -> Bool {
+  left.face_after(start.left, run) is some(face) and right.face_after(start.right, run) == face
+}
+
+pub fn compare(left: Chart, right: Chart, start: Pair) -> Comparison {
+  require left.moods.has(start.left), right.moods.has(start.right)
+
+  claim if result is :same {
+    every run: List<Remark> { agree(left, right, start, run) }
+  }
+
+  claim if result is :differ(found) { tells_apart(left, right, start, found) }
+  claim every run: List<Remark> {
+    if tells_apart(left, right, start, run) { result is :differ(found) and found.size <= run.size }
+  }
+
+  claim if result is :unfinished(found) {
+    left.face_after(start.left, found) is none or right.face_after(start.right, found) is none
+  }
+
+  var seen = Set.of([start]), frontier: List<Visit> = [Visit { pair: start, run: [] }]
+  var blank: List<Remark>? = none
+  spec var length = 0
+  while not frontier.is_empty() {
+    invariant length >= 0
+    invariant every visit in frontier {
+      visit.run.size == length and is_true(left, right, start, visit)
+    }
+
+    invariant every pair in seen {
+      is_settled(left, right, seen, pair, blank is none)
+        or any visit in frontier { visit.pair == pair }
+    }
+
+    invariant covers(left, right, start, seen, length)
+    invariant every run: List<Remark> {
+      if run.size < length { not tells_apart(left, right, start, run) }
+    }
+
+    invariant if blank is some(run) { pair_after(left, right, start, run) is none }
+
+    if frontier.first_where(visit => not looks_alike(left, right, visit.pair)) is some(visit) {
+      return :differ(visit.run)
+    }
+
+    spec before = seen
+    prove every pair in before { wears_one_face(left, right, pair) }
+    proof none_differ(left, right, start, before, length)
+    blank = blank else find_blank(left, right, frontier)
+    frontier = advance(left, right, frontier, edit seen)
+    prove every pair in before { is_settled(left, right, seen, pair, blank is none) }
+    proof covers_one_more(left, right, start, before, seen, length)
+    spec length += 1
+  }
+
+  proof settled_for_good(left, right, start, seen, blank is none)
+  if blank is some(run) { :unfinished(run) } else { :same }
+}
+
+// A pair that the search has found, and a shortest run that leads there.
+data Visit { pair: Pair, run: List<Remark> }
+
+fn looks_alike(left: Chart, right: Chart, pair: Pair) -> Bool {
+  left.face(pair.left) == right.face(pair.right)
+}
+
+fn next_pair(left: Chart, right: Chart, pair: Pair, remark: Remark) -> Pair? {
+  claim result == pair_step(left, right, pair, remark)
+
+  Pair { left: try left.next(pair.left, remark), right: try right.next(pair.right, remark) }
+}
+
+// Returns a run that goes one remark past the frontier, and meets a blank arrow there.
+fn find_blank(left: Chart, right: Chart, frontier: [Visit]) -> List<Remark>? {
+  claim if result is some(run) {
+    any visit in frontier {
+      any remark: Remark {
+        run == visit.run + [remark] and pair_step(left, right, visit.pair, remark) is none
+      }
+    }
+  }
+
+  claim if result is none {
+    every visit in frontier { has_no_blank(left, right, visit.pair) }
+  }
+
+  for visit in frontier {
+    for remark in Remark.all {
+      if next_pair(left, right, visit.pair, remark) is none { return visit.run + [remark] }
+    }
+  }
+
+  none
+}
+
+// Returns the pairs that are one remark past the frontier and weren't yet seen, and marks them
+// seen.
+fn advance(left: Chart, right: Chart, frontier: [Visit], edit seen: Set<Pair>) -> List<Visit> {
+  claim every pair in old seen { seen.has(pair) }
+  claim every pair in seen {
+    (old seen).has(pair) or any visit in result { visit.pair == pair }
+  }
+
+  claim every visit in frontier { stays_within(left, right, seen, visit.pair) }
+  claim every visit in result {
+    any from in frontier { follows(left, right, from, visit) }
+  }
+
+  var found = List<Visit>()
+  for at, from in frontier {
+    invariant every pair in old seen { seen.has(pair) }
+    invariant every pair in seen {
+      (old seen).has(pair) or any visit in found { visit.pair == pair }
+    }
+
+    invariant every visit in frontier[..at] { stays_within(left, right, seen, visit.pair) }
+    invariant every visit in found {
+      any earlier in frontier { follows(left, right, earlier, visit) }
+    }
+
+    for remark in Remark.all {
+      if next_pair(left, right, from.pair, remark) is some(pair) and not seen.has(pair) {
+        seen.add(pair)
+        found.push(Visit { pair, run: from.run + [remark] })
+      }
+    }
+  }
+
+  found
+}
