@@ -1,0 +1,59 @@
+// One game, which answers each of the player's lines with some text.
+import ./command { Command }
+import ./remark { Remark }
+import ./robot { Robot }
+import ./transcript { Exchange, Transcript }
+import ./views
+
+pub type Status = playing | left
+
+pub type Game { robot: Robot, transcript: Transcript, pub readonly status: Status = :playing }
+
+pub fn Game.new(take robot: Robot) -> Game {
+  transcript = Transcript { first_face: robot.face() }
+  Game { robot, transcript }
+}
+
+pub fn Game.welcome(self) -> Text { views.welcome(@robot.secret.moods.size, @robot.face()) }
+
+// The answer is empty for a blank line.
+pub fn Game.answer(edit self, line: Str) -> Text {
+  command = Command.parse(line) catch mistake { return mistake.message() }
+  @obey(command)
+}
+
+fn Game.obey(edit self, command: Command) -> Text {
+  // The robot's rules never change, and only remarks move it.
+  claim identical(@robot.secret, old @robot.secret)
+  claim command is :tell(_) or @robot.path == old @robot.path
+
+  match command {
+    :nothing => ""
+    :tell(run) => @tell(run)
+    :log => views.log(@transcript)
+    :help => views.help
+    :quit => {
+      @status = :left
+      "The robot waves goodbye with all three eyebrows."
+    }
+  }
+}
+
+fn Game.tell(edit self, run: [Remark]) -> Text {
+  // The robot goes where the run leads from the mood that it was in.
+  claim identical(@robot.secret, old @robot.secret)
+  claim @robot.secret.after(old @robot.mood(), run) == @robot.mood()
+
+  var lines = List<Text>()
+  for at, remark in run {
+    invariant identical(@robot.secret, old @robot.secret)
+    invariant @robot.secret.after(old @robot.mood(), run[..at]) == @robot.mood()
+
+    @robot.hear(remark)
+    said = Exchange { remark, face: @robot.face() }
+    @transcript.exchanges.push(said)
+    lines.push(views.exchange(@transcript.last_line(), said))
+  }
+
+  lines.join("\n")
+}

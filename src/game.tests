@@ -1,0 +1,35 @@
+import ./samples { stoic }
+
+fn new_game() -> Game {
+  Game.new(Robot.of(stoic(), "calm") else panic("the chart is fair"))
+}
+
+// Types each line, and returns the answer to the last.
+fn Game.play(edit self, lines: [Str]) -> Text {
+  var answer = ""
+  for line in lines { answer = @answer(line) }
+  answer
+}
+
+test "each remark adds a line, and carries on from the last" {
+  var game = new_game()
+  expect game.play(["bad", "bad bad"]) == """
+       2  bad   ---  "The jigsaw is one piece short."
+       3  bad   ~~~  "I waved back, and it wasn't at me."
+    """
+  expect game.play(["good", "log"]) == """
+    line  said  face
+       0        ---
+       1  bad   ---
+       2  bad   ---
+       3  bad   ~~~
+       4  good  ---
+    """
+}
+
+test "a mistake leaves the robot where it was" {
+  var game = new_game()
+  expect game.answer("bad luck")
+    == `I don't follow "bad luck". Say good, bad or joke, or ask for help.`
+  expect game.robot.path == ["calm"]
+}
