@@ -1,15 +1,21 @@
 // Reads a line that the player typed.
 import printf
+import ./chart { Mood }
+import ./drawing { Change }
+import ./face { Face }
 import ./remark { Remark, parse_run }
 
-pub type Command = nothing | tell(List<Remark>) | log | help | quit
+pub type Command = nothing | tell(List<Remark>) | draw(Change) | chart | log | help | quit
 
-pub type Mistake = unknown(Text) | usage(Text)
+pub type Mistake = unknown(Text) | usage(Text) | not_a_face(Text) | not_a_remark(Text) | not_a_name
 
 pub fn Mistake.message(self) -> Text {
   match self {
     :unknown(line) => "I don't follow \"{line}\". Say good, bad or joke, or ask for help."
     :usage(form) => "Write it like this: {form}"
+    :not_a_face(word) => "\"{word}\" isn't a face. A face is three of - ^ / \\ ~, such as /^\\."
+    :not_a_remark(word) => "\"{word}\" isn't a remark. The remarks are good, bad and joke."
+    :not_a_name => "A mood can be called anything but ?, which stands for a blank arrow."
   }
 }
 
@@ -20,6 +26,13 @@ pub fn Command.parse(line: Str) -> Command {
   if parse_run(words) is some(run) { return :tell(run) }
 
   match first.lower_ascii() {
+    "mood" => :draw(parse_mood(words[1..]))
+    "arrow" => :draw(parse_arrow(words[1..]))
+    "erase" => {
+      [_, name] = words else fail Mistake.usage("erase NAME")
+      :draw(:erase(name))
+    }
+    "chart" => alone(words, :chart)
     "log" => alone(words, :log)
     "help" | "?" => :help
     "quit" | "exit" => alone(words, :quit)
@@ -30,4 +43,30 @@ pub fn Command.parse(line: Str) -> Command {
 fn alone(words: [Text], take command: Command) -> Command {
   if words.size > 1 { fail Mistake.usage(words[0].lower_ascii()) }
   command
+}
+
+fn parse_mood(words: [Text]) -> Change {
+  if words.first() == "?" { fail Mistake.not_a_name }
+  match words {
+    [name, face] => :face(name, parse_face(face))
+    [name, face, good, bad, joke] => :mood(name, Mood {
+      face: parse_face(face),
+      good: target(good),
+      bad: target(bad),
+      joke: target(joke),
+    })
+    else => fail Mistake.usage("mood NAME FACE, or mood NAME FACE GOOD BAD JOKE")
+  }
+}
+
+fn parse_arrow(words: [Text]) -> Change {
+  [from, word, to] = words else fail Mistake.usage("arrow FROM REMARK TO")
+  remark = Remark.parse(word) else fail Mistake.not_a_remark(word)
+  :arrow(from, remark, target(to))
+}
+
+fn parse_face(word: Str) -> Face { Face.parse(word) else fail Mistake.not_a_face(word) }
+
+fn target(word: Str) -> Text? {
+  if word == "?" { none } else { word }
 }

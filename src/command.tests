@@ -1,3 +1,5 @@
+import ./samples { face_of }
+
 expect Command.parse(each("", " \t ")) == :nothing
 expect Command.parse(" Good news,\tjoke ") == :tell([:good, :joke])
 expect Command.parse("LOG") == :log
@@ -9,4 +11,22 @@ test "a line with one wrong word says nothing to the robot" {
 
 test "control characters aren't printed back" {
   expect Command.parse("\u{1b}[2J") fails Mistake.unknown("\u{fffd}[2J")
+}
+
+test "the commands that draw" {
+  expect Command.parse("mood Calm ---") == :draw(:face("Calm", face_of("---")))
+  expect Command.parse("mood a ~~~ b ? a")
+    == :draw(:mood("a", Mood { face: face_of("~~~"), good: "b", joke: "a" }))
+  expect Command.parse("arrow a j b") == :draw(:arrow("a", :joke, "b"))
+  expect Command.parse("arrow a bad ?") == :draw(:arrow("a", :bad, none))
+  expect Command.parse("erase a") == :draw(:erase("a"))
+}
+
+test "drawing mistakes" {
+  expect Command.parse(
+    each("mood", "mood a", "mood a --- a a", "arrow a good", "erase")
+  ) fails Mistake.usage(_)
+  expect Command.parse("mood a :-)") fails Mistake.not_a_face(":-)")
+  expect Command.parse("arrow a pun b") fails Mistake.not_a_remark("pun")
+  expect Command.parse("mood ? ---") fails Mistake.not_a_name
 }

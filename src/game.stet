@@ -1,5 +1,7 @@
 // One game, which answers each of the player's lines with some text.
+import ./chart { Chart }
 import ./command { Command }
+import ./drawing { Change }
 import ./remark { Remark }
 import ./robot { Robot }
 import ./transcript { Exchange, Transcript }
@@ -7,7 +9,12 @@ import ./views
 
 pub type Status = playing | left
 
-pub type Game { robot: Robot, transcript: Transcript, pub readonly status: Status = :playing }
+pub type Game {
+  robot: Robot,
+  transcript: Transcript,
+  chart: Chart = Chart {},
+  pub readonly status: Status = :playing,
+}
 
 pub fn Game.new(take robot: Robot) -> Game {
   transcript = Transcript { first_face: robot.face() }
@@ -30,6 +37,8 @@ fn Game.obey(edit self, command: Command) -> Text {
   match command {
     :nothing => ""
     :tell(run) => @tell(run)
+    :draw(change) => @draw(change)
+    :chart => views.chart_table(@chart)
     :log => views.log(@transcript)
     :help => views.help
     :quit => {
@@ -56,4 +65,12 @@ fn Game.tell(edit self, run: [Remark]) -> Text {
   }
 
   lines.join("\n")
+}
+
+fn Game.draw(edit self, change: Change) -> Text {
+  drawing.apply(edit @chart, change) catch missing { return views.no_such_mood(missing.name) }
+  match change {
+    :mood(name, _) | :face(name, _) | :arrow(name, _, _) => views.drawn(@chart, name)
+    :erase(name) => "Erased {name}."
+  }
 }

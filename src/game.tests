@@ -33,3 +33,18 @@ test "a mistake leaves the robot where it was" {
     == `I don't follow "bad luck". Say good, bad or joke, or ask for help.`
   expect game.robot.path == ["calm"]
 }
+
+test "the chart is shown as it's drawn" {
+  var game = new_game()
+  expect game.answer("chart") == "Your chart is empty. Draw a mood with: mood NAME FACE"
+  expect game.answer("arrow flat good flat") == "Your chart has no mood called flat."
+  expect game.play(["mood flat ---", "mood teary ~~~ flat ? oops", "arrow flat bad teary"])
+    == "flat wears ---   good -> ?   bad -> teary   joke -> ?"
+  expect game.answer("chart") == """
+    mood   face  good  bad    joke
+    flat   ---   ?     teary  ?
+    teary  ~~~   flat  ?      oops
+    Not drawn yet: oops.
+    """
+  expect game.answer("erase oops") == "Erased oops."
+}
