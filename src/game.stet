@@ -4,6 +4,7 @@ import ./command { Command }
 import ./drawing { Change }
 import ./remark { Remark }
 import ./robot { Robot }
+import ./trail { Reading }
 import ./transcript { Exchange, Transcript }
 import ./views
 
@@ -13,12 +14,13 @@ pub type Game {
   robot: Robot,
   transcript: Transcript,
   chart: Chart = Chart {},
+  readings: List<Reading>,  // The chart's reading of each line, redone when the chart changes.
   pub readonly status: Status = :playing,
 }
 
 pub fn Game.new(take robot: Robot) -> Game {
   transcript = Transcript { first_face: robot.face() }
-  Game { robot, transcript }
+  Game { robot, transcript, readings: trail.follow(Chart {}, transcript) }
 }
 
 pub fn Game.welcome(self) -> Text { views.welcome(@robot.secret.moods.size, @robot.face()) }
@@ -29,6 +31,8 @@ pub fn Game.answer(edit self, line: Str) -> Text {
   @obey(command)
 }
 
+fn Game.reading(self) -> read Reading { @readings[@readings.size - 1] }
+
 fn Game.obey(edit self, command: Command) -> Text {
   // The robot's rules never change, and only remarks move it.
   claim identical(@robot.secret, old @robot.secret)
@@ -38,8 +42,8 @@ fn Game.obey(edit self, command: Command) -> Text {
     :nothing => ""
     :tell(run) => @tell(run)
     :draw(change) => @draw(change)
-    :chart => views.chart_table(@chart)
-    :log => views.log(@transcript)
+    :chart => views.chart_report(@chart, @readings)
+    :log => views.log(@transcript, @readings)
     :help => views.help
     :quit => {
       @status = :left
@@ -60,15 +64,20 @@ fn Game.tell(edit self, run: [Remark]) -> Text {
 
     @robot.hear(remark)
     said = Exchange { remark, face: @robot.face() }
+    reading = trail.read_next(@chart, @reading(), said)
     @transcript.exchanges.push(said)
     lines.push(views.exchange(@transcript.last_line(), said))
+    if reading.is_surprise { lines.push(views.surprise) }
+    @readings.push(reading)
   }
 
+  if not @chart.moods.is_empty() { lines.push(views.whereabouts(@reading())) }
   lines.join("\n")
 }
 
 fn Game.draw(edit self, change: Change) -> Text {
   drawing.apply(edit @chart, change) catch missing { return views.no_such_mood(missing.name) }
+  @readings = trail.follow(@chart, @transcript)
   match change {
     :mood(name, _) | :face(name, _) | :arrow(name, _, _) => views.drawn(@chart, name)
     :erase(name) => "Erased {name}."

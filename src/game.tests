@@ -18,12 +18,12 @@ test "each remark adds a line, and carries on from the last" {
        3  bad   ~~~  "I waved back, and it wasn't at me."
     """
   expect game.play(["good", "log"]) == """
-    line  said  face
-       0        ---
-       1  bad   ---
-       2  bad   ---
-       3  bad   ~~~
-       4  good  ---
+    line  said  face  on your chart
+       0        ---   ?
+       1  bad   ---   ?
+       2  bad   ---   ?
+       3  bad   ~~~   ?
+       4  good  ---   ?
     """
 }
 
@@ -45,6 +45,24 @@ test "the chart is shown as it's drawn" {
     flat   ---   ?     teary  ?
     teary  ~~~   flat  ?      oops
     Not drawn yet: oops.
+    By your chart, the robot is now flat.
     """
   expect game.answer("erase oops") == "Erased oops."
+}
+
+test "the chart is held against the transcript, as either one changes" {
+  var game = new_game()
+  expect game.play(["mood flat --- flat flat flat", "bb", "bad"]) == """
+       3  bad   ~~~  "I waved back, and it wasn't at me."
+                Your chart didn't expect that face.
+    No mood on your chart wears the robot's present face.
+    """
+  expect game.play(["mood teary ~~~", "chart"]).ends_with(
+    "It disagrees with the transcript at line 3.\nBy your chart, the robot is now teary."
+  )
+  expect game.answer("log").ends_with("   3  bad   ~~~   teary (unexpected)")
+  expect game.play(["mood edgy --- ? teary ?", "arrow flat bad ?", "log"]).ends_with("""
+       2  bad   ---   flat or edgy
+       3  bad   ~~~   teary
+    """)
 }

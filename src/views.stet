@@ -5,6 +5,7 @@ import ./drawing
 import ./face { Face }
 import ./remark { Remark }
 import ./small_talk
+import ./trail { Reading }
 import ./transcript { Exchange, Transcript }
 
 pub fn welcome(mood_count: Int, face: Face) -> Text {
@@ -27,7 +28,7 @@ pub fn welcome(mood_count: Int, face: Face) -> Text {
 pub const help = """
   Talking
     good, bad, joke        tell the robot something. For several: good joke, or gj
-    log                    show the transcript
+    log                    show the transcript, and what your chart makes of it
 
   Charting
     mood calm /^\\          draw a mood, with any name and the face that it wears
@@ -46,17 +47,55 @@ pub fn exchange(line: Size, said: Exchange) -> Text {
   "{number}  {said.remark.name.pad_end(4)}  {said.face}  \"{words}\""
 }
 
-pub fn log(transcript: Transcript) -> Text {
-  var rows: List<List<Text>> = [["line", "said", "face"], ["0", "", "{transcript.first_face}"]]
-  for at, said in transcript.exchanges { rows.push(["{at + 1}", said.remark.name, "{said.face}"]) }
+pub const surprise = "            Your chart didn't expect that face."
+
+pub fn whereabouts(reading: Reading) -> Text {
+  if reading.moods.is_empty() {
+    return "No mood on your chart wears the robot's present face."
+  }
+
+  "By your chart, the robot is now {reading.moods.join(" or ")}."
+}
+
+pub fn log(transcript: Transcript, readings: [Reading]) -> Text {
+  var rows: List<List<Text>> = [["line", "said", "face", "on your chart"]]
+  rows.push(["0", "", "{transcript.first_face}", margin_note(readings[0])])
+  for at, said in transcript.exchanges {
+    rows.push(["{at + 1}", said.remark.name, "{said.face}", margin_note(readings[at + 1])])
+  }
+
   unicode.format_table(rows, [:right]).trim_end()
 }
 
-pub fn chart_table(chart: Chart) -> Text {
+fn margin_note(reading: Reading) -> Text {
+  moods = if reading.moods.is_empty() { "?" } else { reading.moods.join(" or ") }
+  if reading.is_surprise { "{moods} (unexpected)" } else { moods }
+}
+
+pub fn chart_report(chart: Chart, readings: [Reading]) -> Text {
   if chart.moods.is_empty() {
     return "Your chart is empty. Draw a mood with: mood NAME FACE"
   }
 
+  var lines: List<Text> = [chart_table(chart)]
+  missing = drawing.undrawn(chart)
+  if not missing.is_empty() { lines.push("Not drawn yet: {missing.join(", ")}.") }
+
+  var surprises = List<Text>()
+  for line, reading in readings {
+    if reading.is_surprise { surprises.push("{line}") }
+  }
+
+  if not surprises.is_empty() {
+    noun = if surprises.size == 1 { "line" } else { "lines" }
+    lines.push("It disagrees with the transcript at {noun} {surprises.join(", ")}.")
+  }
+
+  lines.push(whereabouts(readings[readings.size - 1]))
+  lines.join("\n")
+}
+
+fn chart_table(chart: Chart) -> Text {
   var rows: List<List<Text>> = [["mood", "face", "good", "bad", "joke"]]
   for name, mood in chart.moods {
     var row: List<Text> = [name, "{mood.face}"]
@@ -64,9 +103,7 @@ pub fn chart_table(chart: Chart) -> Text {
     rows.push(row)
   }
 
-  table_text = unicode.format_table(rows, []).trim_end()
-  missing = drawing.undrawn(chart)
-  if missing.is_empty() { table_text } else { "{table_text}\nNot drawn yet: {missing.join(", ")}." }
+  unicode.format_table(rows, []).trim_end()
 }
 
 pub fn no_such_mood(name: Str) -> Text { "Your chart has no mood called {name}." }
