@@ -5,7 +5,16 @@ import ./drawing { Change }
 import ./face { Face }
 import ./remark { Remark, parse_run }
 
-pub type Command = nothing | tell(List<Remark>) | draw(Change) | chart | log | help | quit
+pub type Command =
+  | nothing
+  | tell(List<Remark>)
+  | draw(Change)
+  | chart
+  | log
+  | test_chart
+  | give_up
+  | help
+  | quit
 
 pub type Mistake = unknown(Text) | usage(Text) | not_a_face(Text) | not_a_remark(Text) | not_a_name
 
@@ -34,6 +43,8 @@ pub fn Command.parse(line: Str) -> Command {
     }
     "chart" => alone(words, :chart)
     "log" => alone(words, :log)
+    "test" => alone(words, :test_chart)
+    "reveal" => alone(words, :give_up)
     "help" | "?" => :help
     "quit" | "exit" => alone(words, :quit)
     else => fail Mistake.unknown(words.join(" "))

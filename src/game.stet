@@ -2,19 +2,21 @@
 import ./chart { Chart }
 import ./command { Command }
 import ./drawing { Change }
+import ./judge { behaves_like, judge }
 import ./remark { Remark }
 import ./robot { Robot }
 import ./trail { Reading }
 import ./transcript { Exchange, Transcript }
 import ./views
 
-pub type Status = playing | left
+pub type Status = playing | won | left
 
 pub type Game {
   robot: Robot,
   transcript: Transcript,
   chart: Chart = Chart {},
   readings: List<Reading>,  // The chart's reading of each line, redone when the chart changes.
+  tests: Size = 0,
   pub readonly status: Status = :playing,
 }
 
@@ -38,12 +40,22 @@ fn Game.obey(edit self, command: Command) -> Text {
   claim identical(@robot.secret, old @robot.secret)
   claim command is :tell(_) or @robot.path == old @robot.path
 
+  // There's no way to win but with a chart that behaves like the robot.
+  claim if @status is :won and old @status is not :won {
+    any mood: Text { behaves_like(@robot, @chart, mood) }
+  }
+
   match command {
     :nothing => ""
     :tell(run) => @tell(run)
     :draw(change) => @draw(change)
     :chart => views.chart_report(@chart, @readings)
     :log => views.log(@transcript, @readings)
+    :test_chart => @test_chart()
+    :give_up => {
+      @status = :left
+      views.confession(@robot)
+    }
     :help => views.help
     :quit => {
       @status = :left
@@ -81,5 +93,19 @@ fn Game.draw(edit self, change: Change) -> Text {
   match change {
     :mood(name, _) | :face(name, _) | :arrow(name, _, _) => views.drawn(@chart, name)
     :erase(name) => "Erased {name}."
+  }
+}
+
+fn Game.test_chart(edit self) -> Text {
+  // The player can see this flaw for themselves, so it doesn't count as a test.
+  if @reading().moods.is_empty() { return views.untestable(@robot.face()) }
+
+  @tests += 1
+  match judge(@robot, @chart, @reading().moods) {
+    :wins(_) => {
+      @status = :won
+      views.victory(@robot, @tests)
+    }
+    :flawed(flaws) => views.flaws(@chart, flaws)
   }
 }

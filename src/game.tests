@@ -66,3 +66,57 @@ test "the chart is held against the transcript, as either one changes" {
        3  bad   ~~~   teary
     """)
 }
+
+test "a game from a wrong chart to a win" {
+  var game = new_game()
+  expect game.play(["mood a --- a a a", "mood d ~~~ a d d", "test"]) == """
+    Not yet. From a, your chart ends this run on ---, and the robot won't:
+      bad bad bad
+    """
+  expect game.play([
+    "bad bad bad", "mood a --- a b a", "mood b --- a c b", "mood c --- a d ?", "test",
+  ]) == """
+    Not yet. From d, your chart predicts nothing wrong, but runs out at:
+      good bad bad joke
+    """
+  expect game.status == :playing
+  expect game.play(["arrow c joke a", "test"]) == """
+    You win! Your chart behaves exactly like the robot, which has never felt so
+    understood. It took 3 remarks and 3 tests.
+
+    In its own words, the robot began calm, and is now sad:
+
+    mood     face  good  bad      joke
+    calm     ---   calm  tense    calm
+    tense    ---   calm  brittle  tense
+    brittle  ---   calm  sad      calm
+    sad      ~~~   calm  sad      sad
+
+    For a more complicated robot, try --moods 5.
+    """
+  expect game.status == :won
+}
+
+test "each mood that the robot could be in gets its own run" {
+  var game = new_game()
+  expect game.play(["mood a --- a b a", "mood b --- a c b", "mood c ~~~", "test"]) == """
+    Not yet, whichever of your moods the robot is in.
+    From a, your chart ends this run on ~~~, and the robot won't:
+      bad bad
+    From b, your chart ends this run on ~~~, and the robot won't:
+      bad
+    """
+}
+
+test "a chart without the present face isn't charged for a test" {
+  var game = new_game()
+  expect game.play(["mood a ~~~ a a a", "test"])
+    == "The robot wears --- right now, and no mood on your chart does. Draw one first."
+  expect game.tests == 0
+}
+
+test "giving up shows the answer and ends the game" {
+  var game = new_game()
+  expect game.answer("reveal").contains("brittle  ---   calm  sad      calm")
+  expect game.status == :left
+}

@@ -3,7 +3,10 @@ import unicode
 import ./chart { Chart }
 import ./drawing
 import ./face { Face }
-import ./remark { Remark }
+import ./factory { max_moods }
+import ./judge { Flaw }
+import ./remark { Remark, spell }
+import ./robot { Robot }
 import ./small_talk
 import ./trail { Reading }
 import ./transcript { Exchange, Transcript }
@@ -37,7 +40,11 @@ pub const help = """
     erase calm             rub out a mood, and the arrows to it
     chart                  show your chart
 
+  Solving
+    test                   win, or get a shortest run that exposes your chart
+
   Leaving
+    reveal                 give up, and see the robot's own chart
     quit                   leave the robot a mystery
   """
 
@@ -112,4 +119,54 @@ pub fn drawn(chart: Chart, name: Str) -> Text {
   mood = chart.moods.get(name) else panic("the mood has just been drawn")
   arrows = Remark.all.map(remark => "{remark.name} -> {mood.arrow(remark) else "?"}")
   "{name} wears {mood.face}   {arrows.join("   ")}"
+}
+
+pub fn untestable(face: Face) -> Text {
+  "The robot wears {face} right now, and no mood on your chart does. Draw one first."
+}
+
+pub fn flaws(chart: Chart, found: [Flaw]) -> Text {
+  if found is [only] { return "Not yet. {flaw_text(chart, only)}" }
+
+  var lines: List<Text> = ["Not yet, whichever of your moods the robot is in."]
+  for flaw in found { lines.push(flaw_text(chart, flaw)) }
+  lines.join("\n")
+}
+
+fn flaw_text(chart: Chart, flaw: Flaw) -> Text {
+  match flaw {
+    :exposed(mood, run) => {
+      predicted = chart.predict(mood, run) else panic("a run only exposes a prediction")
+      "From {mood}, your chart ends this run on {predicted}, and the robot won't:\n  {spell(run)}"
+    }
+    :unfinished(mood, run) =>
+      "From {mood}, your chart predicts nothing wrong, but runs out at:\n  {spell(run)}"
+  }
+}
+
+pub fn victory(robot: Robot, tests: Size) -> Text {
+  remarks = (robot.path.size - 1).with_noun("remark", "remarks")
+  mood_count = robot.secret.moods.size
+  encore = if mood_count < max_moods {
+    "For a more complicated robot, try --moods {mood_count + 1}."
+  } else {
+    "No robot is more complicated than that one."
+  }
+
+  """
+    You win! Your chart behaves exactly like the robot, which has never felt so
+    understood. It took {remarks} and {tests.with_noun("test", "tests")}.
+
+    {confession(robot)}
+
+    {encore}
+    """
+}
+
+pub fn confession(robot: Robot) -> Text {
+  """
+    In its own words, the robot began {robot.path[0]}, and is now {robot.mood()}:
+
+    {chart_table(robot.secret)}
+    """
 }
