@@ -1,6 +1,7 @@
 // Reads a line that the player typed.
 import printf
 import ./chart { Mood }
+import ./compare { Pair }
 import ./drawing { Change }
 import ./face { Face }
 import ./remark { Remark, parse_run }
@@ -11,6 +12,8 @@ pub type Command =
   | draw(Change)
   | chart
   | log
+  | apart(Pair)
+  | hint
   | test_chart
   | give_up
   | help
@@ -43,6 +46,11 @@ pub fn Command.parse(line: Str) -> Command {
     }
     "chart" => alone(words, :chart)
     "log" => alone(words, :log)
+    "apart" => {
+      [_, left, right] = words else fail Mistake.usage("apart NAME NAME")
+      :apart(Pair { left, right })
+    }
+    "hint" => alone(words, :hint)
     "test" => alone(words, :test_chart)
     "reveal" => alone(words, :give_up)
     "help" | "?" => :help

@@ -30,3 +30,6 @@ test "drawing mistakes" {
   expect Command.parse("arrow a pun b") fails Mistake.not_a_remark("pun")
   expect Command.parse("mood ? ---") fails Mistake.not_a_name
 }
+
+expect Command.parse("apart a b") == :apart(Pair { left: "a", right: "b" })
+expect Command.parse("apart a") fails Mistake.usage("apart NAME NAME")

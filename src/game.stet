@@ -1,7 +1,9 @@
 // One game, which answers each of the player's lines with some text.
 import ./chart { Chart }
 import ./command { Command }
+import ./compare { Pair, compare }
 import ./drawing { Change }
+import ./hints
 import ./judge { behaves_like, judge }
 import ./remark { Remark }
 import ./robot { Robot }
@@ -16,7 +18,8 @@ pub type Game {
   transcript: Transcript,
   chart: Chart = Chart {},
   readings: List<Reading>,  // The chart's reading of each line, redone when the chart changes.
-  tests: Size = 0,
+  test_count: Size = 0,
+  hint_count: Size = 0,
   pub readonly status: Status = :playing,
 }
 
@@ -51,6 +54,11 @@ fn Game.obey(edit self, command: Command) -> Text {
     :draw(change) => @draw(change)
     :chart => views.chart_report(@chart, @readings)
     :log => views.log(@transcript, @readings)
+    :apart(moods) => @tell_apart(moods)
+    :hint => {
+      @hint_count += 1
+      views.hint(@robot, hints.suggest(@robot))
+    }
     :test_chart => @test_chart()
     :give_up => {
       @status = :left
@@ -100,12 +108,19 @@ fn Game.test_chart(edit self) -> Text {
   // The player can see this flaw for themselves, so it doesn't count as a test.
   if @reading().moods.is_empty() { return views.untestable(@robot.face()) }
 
-  @tests += 1
+  @test_count += 1
   match judge(@robot, @chart, @reading().moods) {
     :wins(_) => {
       @status = :won
-      views.victory(@robot, @tests)
+      views.victory(@robot, @test_count, @hint_count)
     }
     :flawed(flaws) => views.flaws(@chart, flaws)
   }
+}
+
+// This only reads the player's own chart, so it doesn't count as a hint.
+fn Game.tell_apart(self, moods: Pair) -> Text {
+  if not @chart.moods.has(moods.left) { return views.no_such_mood(moods.left) }
+  if not @chart.moods.has(moods.right) { return views.no_such_mood(moods.right) }
+  views.comparison(@chart, moods, compare(@chart, @chart, moods))
 }

@@ -82,7 +82,7 @@ test "a game from a wrong chart to a win" {
   expect game.status == :playing
   expect game.play(["arrow c joke a", "test"]) == """
     You win! Your chart behaves exactly like the robot, which has never felt so
-    understood. It took 3 remarks and 3 tests.
+    understood. It took 3 remarks, 3 tests and 0 hints.
 
     In its own words, the robot began calm, and is now sad:
 
@@ -112,11 +112,43 @@ test "a chart without the present face isn't charged for a test" {
   var game = new_game()
   expect game.play(["mood a ~~~ a a a", "test"])
     == "The robot wears --- right now, and no mood on your chart does. Draw one first."
-  expect game.tests == 0
+  expect game.test_count == 0
 }
 
 test "giving up shows the answer and ends the game" {
   var game = new_game()
   expect game.answer("reveal").contains("brittle  ---   calm  sad      calm")
   expect game.status == :left
+}
+
+test "hints point at the transcript" {
+  var game = new_game()
+  expect game.answer("hint")
+    .starts_with("The robot's present mood has a lookalike, which you haven't")
+  expect game.play(["bad", "hint"]) == """
+    The robot's present mood has a lookalike, last seen at line 0.
+    This run ends on ~~~ from the one, but on --- from its lookalike:
+      bad bad
+    """
+  expect game.play(["bad bad", "hint"]) == """
+    No other mood wears the robot's present face, so first say:
+      good
+    The mood that this leads to has a lookalike, last seen at line 2.
+    This run ends on --- from the one, but on ~~~ from its lookalike:
+      bad
+    """
+  expect game.hint_count == 3
+}
+
+test "two moods on the chart are told apart by the chart alone" {
+  var game = new_game()
+  _ = game.play(["mood a --- a b a", "mood b --- a c b", "mood c ^^^ c c c", "mood d --- a b ?"])
+  expect game.answer("apart a b")
+    == "By your chart, this run ends on --- from a, but on ^^^ from b:\n  bad"
+  expect game.answer("apart a c") == "Their faces already tell a from c."
+  expect game.answer("apart a d")
+    == "Nothing on your chart tells a from d yet. It runs out at:\n  joke"
+  expect game.play(["arrow d joke a", "apart a d"])
+    == "By your chart, nothing tells a from d. They're one mood."
+  expect game.answer(each("apart a e", "apart e a")) == "Your chart has no mood called e."
 }

@@ -1,9 +1,11 @@
 // Everything that the game prints, apart from short replies. Each text ends without a line break.
 import unicode
 import ./chart { Chart }
+import ./compare { Comparison, Pair }
 import ./drawing
 import ./face { Face }
 import ./factory { max_moods }
+import ./hints { Hint, last_line_in }
 import ./judge { Flaw }
 import ./remark { Remark, spell }
 import ./robot { Robot }
@@ -41,6 +43,8 @@ pub const help = """
     chart                  show your chart
 
   Solving
+    apart calm glum        get remarks that tell two moods on your chart apart
+    hint                   get remarks that tell two of the robot's lookalikes apart
     test                   win, or get a shortest run that exposes your chart
 
   Leaving
@@ -136,7 +140,7 @@ pub fn flaws(chart: Chart, found: [Flaw]) -> Text {
 fn flaw_text(chart: Chart, flaw: Flaw) -> Text {
   match flaw {
     :exposed(mood, run) => {
-      predicted = chart.predict(mood, run) else panic("a run only exposes a prediction")
+      predicted = ending(chart, mood, run)
       "From {mood}, your chart ends this run on {predicted}, and the robot won't:\n  {spell(run)}"
     }
     :unfinished(mood, run) =>
@@ -144,8 +148,51 @@ fn flaw_text(chart: Chart, flaw: Flaw) -> Text {
   }
 }
 
-pub fn victory(robot: Robot, tests: Size) -> Text {
+fn ending(chart: Chart, start: Str, run: [Remark]) -> Face {
+  chart.predict(start, run) else panic("a run that tells moods apart meets no blank")
+}
+
+pub fn comparison(chart: Chart, moods: Pair, found: Comparison) -> Text {
+  Pair { left, right } = moods
+  match found {
+    :same => "By your chart, nothing tells {left} from {right}. They're one mood."
+    :unfinished(run) =>
+      "Nothing on your chart tells {left} from {right} yet. It runs out at:\n  {spell(run)}"
+    :differ([]) => "Their faces already tell {left} from {right}."
+    :differ(run) => """
+      By your chart, this run ends on {ending(chart, left, run)} from {left}, but on {ending(chart, right, run)} from {right}:
+        {spell(run)}
+      """
+  }
+}
+
+// The robot's names for its moods stay secret.
+pub fn hint(robot: Robot, found: Hint) -> Text {
+  Hint { approach, moods, run } = found
+  opening = if approach.is_empty() {
+    "The robot's present mood has a lookalike"
+  } else {
+    "No other mood wears the robot's present face, so first say:\n  {spell(approach)}\n"
+      + "The mood that this leads to has a lookalike"
+  }
+
+  sighting = match last_line_in(robot, moods.right) {
+    some(line) => "last seen at line {line}"
+    none => "which you haven't met yet"
+  }
+
+  own_face = ending(robot.secret, moods.left, run)
+  twin_face = ending(robot.secret, moods.right, run)
+  """
+    {opening}, {sighting}.
+    This run ends on {own_face} from the one, but on {twin_face} from its lookalike:
+      {spell(run)}
+    """
+}
+
+pub fn victory(robot: Robot, test_count: Size, hint_count: Size) -> Text {
   remarks = (robot.path.size - 1).with_noun("remark", "remarks")
+  tests = test_count.with_noun("test", "tests")
   mood_count = robot.secret.moods.size
   encore = if mood_count < max_moods {
     "For a more complicated robot, try --moods {mood_count + 1}."
@@ -155,7 +202,7 @@ pub fn victory(robot: Robot, tests: Size) -> Text {
 
   """
     You win! Your chart behaves exactly like the robot, which has never felt so
-    understood. It took {remarks} and {tests.with_noun("test", "tests")}.
+    understood. It took {remarks}, {tests} and {hint_count.with_noun("hint", "hints")}.
 
     {confession(robot)}
 

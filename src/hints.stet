@@ -1,0 +1,35 @@
+// Suggests remarks that tell two of the robot's lookalike moods apart.
+import ./compare { Pair, compare, tells_apart }
+import ./fairness { lookalikes }
+import ./remark { Remark }
+import ./robot { Robot }
+
+pub data Hint {
+  approach: List<Remark>,  // Leads to the left mood. It's empty if the robot is there already.
+  moods: Pair,
+  run: List<Remark>,
+}
+
+// Picks the nearest mood that has a lookalike. Of its lookalikes, it picks the one that the robot
+// was in most recently, which the player is likeliest to have mistaken for it.
+pub fn suggest(robot: Robot) -> Hint {
+  claim robot.secret.after(robot.mood(), result.approach) == result.moods.left
+  claim robot.secret.face(result.moods.left) == robot.secret.face(result.moods.right)
+  claim tells_apart(robot.secret, robot.secret, result.moods, result.run)
+
+  for name, approach in robot.secret.routes(robot.mood()) {
+    twins = lookalikes(robot.secret, name)
+    twin = twins.max_by(other => last_line_in(robot, other) else -1) else continue
+    moods = Pair { left: name, right: twin }
+    :differ(run) = compare(robot.secret, robot.secret, moods)
+      else panic("any two of the robot's moods can be told apart")
+    return Hint { approach, moods, run }
+  }
+
+  panic("the robot has lookalikes, and can reach them")
+}
+
+// Returns the last line of the transcript at which the robot was in this mood.
+pub fn last_line_in(robot: Robot, mood: Str) -> Int? {
+  robot.path.find_last_where(name => name == mood)
+}
