@@ -112,7 +112,7 @@ fn Game.test_chart(edit self) -> Text {
   match judge(@robot, @chart, @reading().moods) {
     :wins(_) => {
       @status = :won
-      views.victory(@robot, @test_count, @hint_count)
+      views.victory(@robot, @chart, @test_count, @hint_count)
     }
     :flawed(flaws) => views.flaws(@chart, flaws)
   }

@@ -76,7 +76,7 @@ test "a game from a wrong chart to a win" {
   expect game.play([
     "bad bad bad", "mood a --- a b a", "mood b --- a c b", "mood c --- a d ?", "test",
   ]) == """
-    Not yet. From d, your chart predicts nothing wrong, but runs out at:
+    Not yet. From d, your chart predicts nothing wrong, but has no answer for this run:
       good bad bad joke
     """
   expect game.status == :playing
@@ -91,6 +91,11 @@ test "a game from a wrong chart to a win" {
     tense    ---   calm  brittle  tense
     brittle  ---   calm  sad      calm
     sad      ~~~   calm  sad      sad
+
+    What it calls calm, you call a.
+    What it calls tense, you call b.
+    What it calls brittle, you call c.
+    What it calls sad, you call d.
 
     For a more complicated robot, try --moods 5.
     """
@@ -127,14 +132,14 @@ test "hints point at the transcript" {
     .starts_with("The robot's present mood has a lookalike, which you haven't")
   expect game.play(["bad", "hint"]) == """
     The robot's present mood has a lookalike, last seen at line 0.
-    This run ends on ~~~ from the one, but on --- from its lookalike:
+    This run ends on ~~~ from that mood, but on --- from its lookalike:
       bad bad
     """
   expect game.play(["bad bad", "hint"]) == """
     No other mood wears the robot's present face, so first say:
       good
     The mood that this leads to has a lookalike, last seen at line 2.
-    This run ends on --- from the one, but on ~~~ from its lookalike:
+    This run ends on --- from that mood, but on ~~~ from its lookalike:
       bad
     """
   expect game.hint_count == 3
@@ -147,7 +152,7 @@ test "two moods on the chart are told apart by the chart alone" {
     == "By your chart, this run ends on --- from a, but on ^^^ from b:\n  bad"
   expect game.answer("apart a c") == "Their faces already tell a from c."
   expect game.answer("apart a d")
-    == "Nothing on your chart tells a from d yet. It runs out at:\n  joke"
+    == "Nothing on your chart tells a from d yet. It has no answer for this run:\n  joke"
   expect game.play(["arrow d joke a", "apart a d"])
     == "By your chart, nothing tells a from d. They're one mood."
   expect game.answer(each("apart a e", "apart e a")) == "Your chart has no mood called e."

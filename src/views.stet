@@ -1,7 +1,7 @@
 // Everything that the game prints, apart from short replies. Each text ends without a line break.
 import unicode
 import ./chart { Chart }
-import ./compare { Comparison, Pair }
+import ./compare { Comparison, Pair, compare }
 import ./drawing
 import ./face { Face }
 import ./factory { max_moods }
@@ -143,8 +143,7 @@ fn flaw_text(chart: Chart, flaw: Flaw) -> Text {
       predicted = ending(chart, mood, run)
       "From {mood}, your chart ends this run on {predicted}, and the robot won't:\n  {spell(run)}"
     }
-    :unfinished(mood, run) =>
-      "From {mood}, your chart predicts nothing wrong, but runs out at:\n  {spell(run)}"
+    :unfinished(mood, run) => "From {mood}, your chart predicts nothing wrong, but has no answer for this run:\n  {spell(run)}"
   }
 }
 
@@ -156,8 +155,7 @@ pub fn comparison(chart: Chart, moods: Pair, found: Comparison) -> Text {
   Pair { left, right } = moods
   match found {
     :same => "By your chart, nothing tells {left} from {right}. They're one mood."
-    :unfinished(run) =>
-      "Nothing on your chart tells {left} from {right} yet. It runs out at:\n  {spell(run)}"
+    :unfinished(run) => "Nothing on your chart tells {left} from {right} yet. It has no answer for this run:\n  {spell(run)}"
     :differ([]) => "Their faces already tell {left} from {right}."
     :differ(run) => """
       By your chart, this run ends on {ending(chart, left, run)} from {left}, but on {ending(chart, right, run)} from {right}:
@@ -185,12 +183,12 @@ pub fn hint(robot: Robot, found: Hint) -> Text {
   twin_face = ending(robot.secret, moods.right, run)
   """
     {opening}, {sighting}.
-    This run ends on {own_face} from the one, but on {twin_face} from its lookalike:
+    This run ends on {own_face} from that mood, but on {twin_face} from its lookalike:
       {spell(run)}
     """
 }
 
-pub fn victory(robot: Robot, test_count: Size, hint_count: Size) -> Text {
+pub fn victory(robot: Robot, chart: Chart, test_count: Size, hint_count: Size) -> Text {
   remarks = (robot.path.size - 1).with_noun("remark", "remarks")
   tests = test_count.with_noun("test", "tests")
   mood_count = robot.secret.moods.size
@@ -206,8 +204,21 @@ pub fn victory(robot: Robot, test_count: Size, hint_count: Size) -> Text {
 
     {confession(robot)}
 
+    {translation(robot.secret, chart)}
+
     {encore}
     """
+}
+
+// Matches each of the robot's moods with the player's names for it.
+fn translation(secret: Chart, chart: Chart) -> Text {
+  lines = secret.moods.map((own, _) => {
+    names = chart.moods.keys()
+      .filter(name => compare(secret, chart, Pair { left: own, right: name }) is :same)
+    "What it calls {own}, you call {names.join(" or ")}."
+  })
+
+  lines.join("\n")
 }
 
 pub fn confession(robot: Robot) -> Text {
