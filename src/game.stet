@@ -4,7 +4,7 @@ import ./command { Command }
 import ./compare { Pair, compare }
 import ./drawing { Change }
 import ./hints
-import ./judge { behaves_like, judge }
+import ./judge { behaves_like, judge, true_face }
 import ./remark { Remark }
 import ./robot { Robot }
 import ./trail { Reading }
@@ -41,11 +41,19 @@ fn Game.reading(self) -> read Reading { @readings[@readings.size - 1] }
 fn Game.obey(edit self, command: Command) -> Text {
   // The robot's rules never change, and only remarks move it.
   claim identical(@robot.secret, old @robot.secret)
-  claim command is :tell(_) or @robot.path == old @robot.path
+  claim match command {
+    :tell(run) => @robot.secret.after(old @robot.mood(), run) == @robot.mood()
+    else => @robot.path == old @robot.path
+  }
 
   // There's no way to win but with a chart that behaves like the robot.
   claim if @status is :won and old @status is not :won {
     any mood: Text { behaves_like(@robot, @chart, mood) }
+  }
+
+  // And such a chart wins when it's tested.
+  claim every mood, _ in @chart.moods {
+    if command is :test_chart and behaves_like(@robot, @chart, mood) { @status is :won }
   }
 
   match command {
@@ -106,7 +114,10 @@ fn Game.draw(edit self, change: Change) -> Text {
 
 fn Game.test_chart(edit self) -> Text {
   // The player can see this flaw for themselves, so it doesn't count as a test.
-  if @reading().moods.is_empty() { return views.untestable(@robot.face()) }
+  if @chart.wearing(@robot.face()).is_empty() {
+    prove every mood, _ in @chart.moods { @chart.face_after(mood, []) != true_face(@robot, []) }
+    return views.untestable(@robot.face())
+  }
 
   @test_count += 1
   match judge(@robot, @chart, @reading().moods) {

@@ -1,4 +1,6 @@
-import ./samples { stoic }
+import ./factory { MoodCount }
+import ./remark { spell }
+import ./samples { SmallName, stoic }
 
 fn new_game() -> Game {
   Game.new(Robot.of(stoic(), "calm") else panic("the chart is fair"))
@@ -156,4 +158,94 @@ test "two moods on the chart are told apart by the chart alone" {
   expect game.play(["arrow d joke a", "apart a d"])
     == "By your chart, nothing tells a from d. They're one mood."
   expect game.answer(each("apart a e", "apart e a")) == "Your chart has no mood called e."
+}
+
+// Types out the robot's secret chart, under other names.
+fn Game.copy_secret(edit self) {
+  secret = copy @robot.secret
+  for name, mood in secret.moods {
+    arrows = Remark.all.map(remark => "my-{mood.arrow(remark) else panic("none is blank")}")
+    _ = @answer("mood my-{name} {mood.face} {arrows.join(" ")}")
+  }
+}
+
+test "the robot's own chart wins, after any conversation" (
+  mood_count: MoodCount,
+  seed: Int,
+  run: List<Remark>,
+) {
+  var game = Game.new(factory.build(mood_count, seed))
+  _ = game.answer(spell(run))
+  game.copy_secret()
+  expect game.answer("test").starts_with("You win!")
+}
+
+test "one wrong arrow loses, and the printed run shows a face other than the printed one" (
+  mood_count: MoodCount,
+  seed: Int,
+  run: List<Remark>,
+  from: u8,
+  remark: Remark,
+) {
+  var game = Game.new(factory.build(mood_count, seed))
+  _ = game.answer(spell(run))
+  game.copy_secret()
+  names = game.robot.secret.moods.keys()
+  source = names[Int(from) % names.size]
+  right_target = game.robot.secret.next(source, remark)
+  wrong_target = names.first_where(name => right_target != name) else panic("there are several")
+  verdict = game.play(["arrow my-{source} {remark.name} my-{wrong_target}", "test"])
+  expect verdict.starts_with("Not yet")
+
+  [.., prediction, exposing_run] = verdict.lines() else panic("a verdict ends with a run")
+  expect prediction.ends_with("and the robot won't:")
+  _ = game.answer(exposing_run)
+  expect not prediction.contains("on {game.robot.face()},")
+}
+
+type Move =
+  | say(Remark)
+  | draw(SmallName, is_sad: Bool)
+  | arrow(SmallName, Remark, SmallName)
+  | erase(SmallName)
+  | apart(SmallName, SmallName)
+  | chart
+  | log
+  | noise(Text)
+
+fn Move.line(self) -> Text {
+  match self {
+    :say(remark) => remark.name
+    :draw(mood, is_sad) => "mood {mood.name} {if is_sad { "~~~" } else { "---" }}"
+    :arrow(from, remark, to) => "arrow {from.name} {remark.name} {to.name}"
+    :erase(mood) => "erase {mood.name}"
+    :apart(left, right) => "apart {left.name} {right.name}"
+    :chart => "chart"
+    :log => "log"
+    :noise(text) => "mood {text}"
+  }
+}
+
+test "lookalikes give the same answers until their eyebrows differ" (moves: List<Move>) {
+  var first = new_game()
+  var second = Game.new(Robot.of(stoic(), "tense") else panic("the chart is fair"))
+  expect first.welcome() == second.welcome()
+  for move in moves {
+    first_answer = first.answer(move.line())
+    second_answer = second.answer(move.line())
+    if first.robot.face() != second.robot.face() { return }
+    expect first_answer == second_answer
+  }
+}
+
+test "any chart gets a verdict, and its readings are never stale" (moves: List<Move>) {
+  var game = new_game()
+  for move in moves {
+    _ = game.answer(move.line())
+    expect game.readings == trail.follow(game.chart, game.transcript)
+  }
+
+  // A chart with the present face gets at least one run, which is indented.
+  verdict = game.answer("test")
+  expect verdict.contains("\n  ") == not game.chart.wearing(game.robot.face()).is_empty()
 }
