@@ -20,3 +20,20 @@
 5. Remarks that are suggested to tell two lookalike moods apart really do.
 6. Every robot has moods that wear the same face, and any two of its moods can be told apart.
 7. Unless I ask for a test, a hint or the answer, the eyebrows are the only sign of the robot's mood.
+
+## Other rules
+- A robot with N moods has N / 2 + 1 faces, rounded down. In no mood do all three remarks lead to
+  the same place. From five moods up, some pair of lookalikes takes at least two remarks to tell
+  apart.
+- A mood's name is any one word but `?`, and case matters in it. It doesn't in commands and remarks.
+- An arrow may point to a mood that isn't drawn yet, and counts as blank until it is.
+- Drawing a mood again replaces its face, and replaces its arrows only if new ones are given.
+- A line with a mistake in it does nothing, even if it begins with good remarks.
+- After a blank arrow or an unexpected face, the robot may be in any of the chart's moods that wear
+  the face that it showed.
+- A test doesn't show the face that the robot would really wear. The player has to say the run.
+- Remarks, tests and hints are unlimited, and a win reports how many were used. `apart` is free, and
+  so is a test of a chart that lacks the robot's present face.
+- A hint is about the nearest mood that has a lookalike, and the lookalike that was seen last.
+- The game ends with exit code 0 at a win, `reveal`, `quit` or the end of input, and nothing is
+  saved. A bad option or unreadable input gives 2.
