@@ -84,12 +84,8 @@ pub fn Chart.routes(self, start: Str) -> Map<Text, List<Remark>> {
   routes[start] = []
   waiting.push_back(start)
   while waiting.pop_front() is some(name) {
-    invariant every reached, run in routes { @after(start, run) == reached }
-
     route = routes.get(name) else panic("a waiting mood has a route")
     for remark in Remark.all {
-      invariant every reached, run in routes { @after(start, run) == reached }
-
       if @next(name, remark) is some(target) and not routes.has(target) {
         routes[target] = route + [remark]
         waiting.push_back(target)

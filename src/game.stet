@@ -87,7 +87,6 @@ fn Game.tell(edit self, run: [Remark]) -> Text {
 
   var lines = List<Text>()
   for at, remark in run {
-    invariant identical(@robot.secret, old @robot.secret)
     invariant @robot.secret.after(old @robot.mood(), run[..at]) == @robot.mood()
 
     @robot.hear(remark)

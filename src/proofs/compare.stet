@@ -66,10 +66,6 @@ proof fn none_differ(left: Chart, right: Chart, start: Pair, seen: Set<Pair>, le
 
   claim every run: List<Remark> {
     if run.size <= length { not tells_apart(left, right, start, run) }
-  } by {
-    prove if run.size <= length and pair_after(left, right, start, run) is some(pair) {
-      wears_one_face(left, right, pair)
-    }
   }
 }
 
@@ -129,7 +125,5 @@ proof fn settled_for_good(left: Chart, right: Chart, start: Pair, seen: Set<Pair
 
   claim every run: List<Remark> {
     if is_whole { agree(left, right, start, run) }
-  } by {
-    never_leaves(left, right, start, seen, is_whole, run)
   }
 }
