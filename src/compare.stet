@@ -48,6 +48,8 @@ pub fn compare(left: Chart, right: Chart, start: Pair) -> Comparison {
   var blank: List<Remark>? = none
   spec var length = 0
   while not frontier.is_empty() {
+    // The frontier has the pairs that are first reached by runs of this length. Every other pair
+    // that has been seen is settled, so no shorter run tells the moods apart.
     invariant length >= 0
     invariant every visit in frontier {
       visit.run.size == length and is_true(left, right, start, visit)

@@ -46,9 +46,9 @@ fn Game.obey(edit self, command: Command) -> Text {
     else => @robot.path == old @robot.path
   }
 
-  // There's no way to win but with a chart that behaves like the robot.
+  // There's no way to win but by testing a chart that behaves like the robot.
   claim if @status is :won and old @status is not :won {
-    any mood: Text { behaves_like(@robot, @chart, mood) }
+    command is :test_chart and any mood: Text { behaves_like(@robot, @chart, mood) }
   }
 
   // And such a chart wins when it's tested.
@@ -112,6 +112,10 @@ fn Game.draw(edit self, change: Change) -> Text {
 }
 
 fn Game.test_chart(edit self) -> Text {
+  claim every mood, _ in @chart.moods {
+    if behaves_like(@robot, @chart, mood) { @status is :won }
+  }
+
   // The player can see this flaw for themselves, so it doesn't count as a test.
   if @chart.wearing(@robot.face()).is_empty() {
     prove every mood, _ in @chart.moods { @chart.face_after(mood, []) != true_face(@robot, []) }

@@ -32,19 +32,19 @@ pub fn welcome(mood_count: Int, face: Face) -> Text {
 
 pub const help = """
   Talking
-    good, bad, joke        tell the robot something. For several: good joke, or gj
+    good, bad, joke        tell the robot something, or several: good joke, gj
     log                    show the transcript, and what your chart makes of it
 
   Charting
     mood calm /^\\          draw a mood, with any name and the face that it wears
-    arrow calm bad glum    draw where a remark leads from a mood, or ? to blank it
+    arrow calm bad glum    draw where a remark leads from a mood (? for blank)
     mood calm /^\\ A B C    draw a mood with its arrows for good, bad and joke
     erase calm             rub out a mood, and the arrows to it
     chart                  show your chart
 
   Solving
     apart calm glum        get remarks that tell two moods on your chart apart
-    hint                   get remarks that tell two of the robot's lookalikes apart
+    hint                   get remarks that tell the robot's lookalikes apart
     test                   win, or get a shortest run that exposes your chart
 
   Leaving
