@@ -20,6 +20,7 @@
 5. Remarks that are suggested to tell two lookalike moods apart really do.
 6. Every robot has moods that wear the same face, and any two of its moods can be told apart.
 7. Unless I ask for a test, a hint or the answer, the eyebrows are the only sign of the robot's mood.
+8. A seed that I pass on gives the same robot to anyone, in this version and in later ones.
 
 ## Other rules
 - A robot with N moods has N / 2 + 1 faces, rounded down. In no mood do all three remarks lead to

@@ -16,3 +16,51 @@ test "a seed always gives the same robot, and other seeds give others" {
   expect build(5, 7).secret == build(5, 7).secret and build(5, 7).path == build(5, 7).path
   expect build(5, 7).secret != build(5, each(8..20)).secret
 }
+
+// The robot's first mood, and then a row for each mood: NAME FACE GOOD BAD JOKE.
+fn describe(robot: Robot) -> Text {
+  rows = robot.secret.moods.map((name, mood) => {
+    arrows = Remark.all.map(remark => mood.arrow(remark) else "?")
+    "{name} {mood.face} {arrows.join(" ")}"
+  })
+
+  "begins {robot.mood()}\n{rows.join("\n")}"
+}
+
+// Players pass seeds on, so if this fails, mend the factory and leave these robots as they are.
+// test/seeds.sh holds many more seeds to theirs.
+test "a seed gives the robot that it always has" {
+  expect describe(build(3, -1)) == """
+    begins baffled
+    solemn --^ baffled sheepish baffled
+    sheepish \\-/ sheepish sheepish solemn
+    baffled --^ sheepish sheepish solemn
+    """
+  expect describe(build(4, 7)) == """
+    begins earnest
+    earnest -~- earnest peeved earnest
+    peeved --- gallant gallant woeful
+    gallant ~~~ woeful peeved gallant
+    woeful -~- peeved earnest earnest
+    """
+  expect describe(build(6, 12)) == """
+    begins wistful
+    smug --- baffled gallant woeful
+    baffled ~~~ smug gallant gallant
+    gallant \\-/ wistful woeful gallant
+    sheepish ^^^ sheepish sheepish wistful
+    woeful \\-/ woeful gallant gallant
+    wistful \\-/ sheepish baffled woeful
+    """
+  expect describe(build(8, 999_999)) == """
+    begins sheepish
+    sheepish ^^^ gallant solemn aghast
+    earnest \\-/ smug gallant solemn
+    aghast /// wistful wistful peeved
+    wistful /^\\ gallant wistful earnest
+    gallant ~~~ peeved aghast gallant
+    smug ~~~ earnest aghast smug
+    peeved \\-/ solemn solemn aghast
+    solemn \\-/ earnest wistful sheepish
+    """
+}

@@ -37,3 +37,26 @@ test "bad options are refused" with scenarios {
     expect refused.exit_code == 2 and refused.stdout == ""
   })
 }
+
+const readme: [u8] = embed "../README.md"
+
+test "the game in README.md plays as it's shown there" with scenarios {
+  (_, some(rest)) = readme.utf8_lossy().cut_text("where `>` marks what's typed:\n\n")
+    else panic("README.md shows a game")
+  var typed = "", shown = ""
+  for line in rest.lines() {
+    if line.strip_prefix("    > ") is some(command) {
+      typed.add("{command}\n")
+    } else if line.is_empty() or line.starts_with("    ") {
+      shown.add("{line.trim_prefix("    ")}\n")
+    } else {
+      break
+    }
+  }
+
+  expect typed.ends_with("test\n")
+  with_tool(() => {
+    welcome = run_command("--seed 7", input: "").stdout
+    expect run_command("--seed 7", input: typed).stdout == welcome + shown
+  })
+}
