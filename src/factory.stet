@@ -1,7 +1,7 @@
 // Makes a robot from a seed.
 import random
 import ./chart { Chart, Mood }
-import ./compare { Pair, compare }
+import ./compare { Pair, compare, tells_apart }
 import ./face { Face }
 import ./fairness { lookalikes }
 import ./remark { Remark }
@@ -22,8 +22,31 @@ const faces: List<Face> = [`---`, `^^^`, `~~~`, `/^\`, `\-/`, `--^`, `///`, `-~-
   word => Face.parse(word) else panic("these are all faces")
 )
 
+// In each mood, it matters which remark is made.
+spec fn always_listens(chart: Chart) -> Bool {
+  every name, _ in chart.moods {
+    chart.step(name, :good) != chart.step(name, :bad)
+      or chart.step(name, :good) != chart.step(name, :joke)
+  }
+}
+
+// These are two moods, and it takes at least two remarks to tell them apart.
+spec fn are_close(chart: Chart, left: Text, right: Text) -> Bool {
+  left != right and chart.moods.has(left) and chart.moods.has(right) and every run: List<Remark> {
+    if tells_apart(chart, chart, Pair { left, right }, run) { run.size >= 2 }
+  }
+}
+
 // Draws charts at random until one is fair and worth solving, which takes a few tries.
+//
+// Any change to the lists above, to the order of the draws or to which charts are accepted would
+// give other robots for the seeds that players have passed on.
 pub fn build(mood_count: MoodCount, seed: Int) -> Robot {
+  claim always_listens(result.secret)
+  claim if result.secret.moods.size >= 5 {
+    any left: Text, right: Text { are_close(result.secret, left, right) }
+  }
+
   var rng = random.new(seed)
   loop {
     names = rng.sample(mood_names, mood_count)
@@ -55,6 +78,10 @@ fn is_lively(chart: Chart) -> Bool {
 }
 
 fn has_close_lookalike(chart: Chart, name: Str) -> Bool {
+  claim if result {
+    any other: Text { are_close(chart, name, other) }
+  }
+
   lookalikes(chart, name).any(other => {
     compare(chart, chart, Pair { left: name, right: other }) is :differ(run) and run.size > 1
   })

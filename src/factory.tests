@@ -1,4 +1,4 @@
-import ./samples { all_runs }
+import ./samples { all_runs, chart_of }
 
 test "any seed gives a robot of the right size" (mood_count: MoodCount, seed: Int) {
   secret = build(mood_count, seed).secret
@@ -10,6 +10,18 @@ test "from five moods up, one remark can't sort them all" (mood_count: MoodCount
   secret = build(mood_count, seed).secret
   glimpses = secret.moods.map((name, _) => all_runs(1).map(run => secret.predict(name, run)))
   expect mood_count < 5 or Set.of(glimpses).size < mood_count
+}
+
+test "in no mood do all three remarks lead to one place" (mood_count: MoodCount, seed: Int) {
+  secret = build(mood_count, seed).secret
+  for name, _ in secret.moods {
+    expect Set.of(Remark.all.filter_map(remark => secret.next(name, remark))).size > 1
+  }
+}
+
+test "one mood that ignores which remark is made spoils a chart" {
+  expect is_lively(chart_of(["a --- a b a", "b ~~~ {each("a a b", "a b a", "b a a")}"]))
+  expect not is_lively(chart_of(["a --- a b a", "b ~~~ {each("a a a", "b b b")}"]))
 }
 
 test "a seed always gives the same robot, and other seeds give others" {
