@@ -72,7 +72,16 @@ pub fn Chart.predict(self, start: Str, run: [Remark]) -> Face? {
   @face(try current)
 }
 
+pub spec fn Chart.wears(self, name: Text, face: Face) -> Bool { @moods.get(name)?.face == face }
+
+pub spec fn Chart.has_face(self, face: Face) -> Bool {
+  any name, _ in @moods { @wears(name, face) }
+}
+
 pub fn Chart.wearing(self, face: Face) -> List<Text> {
+  claim every name: Text { result.has(name) == @wears(name, face) }
+  claim result.is_empty() == not @has_face(face)
+
   @moods.keys().filter(name => @face(name) == face)
 }
 

@@ -22,6 +22,10 @@ pub type Game {
   hint_count: Size = 0,
   pub readonly status: Status = :playing,
 }
+  // The robot's rules never change, and nothing undoes what it has been through.
+  claim every method {
+    identical(@robot.secret, old @robot.secret) and (old @robot.path).is_prefix_of(@robot.path)
+  }
 
 pub fn Game.new(take robot: Robot) -> Game {
   transcript = Transcript { first_face: robot.face() }
@@ -30,8 +34,51 @@ pub fn Game.new(take robot: Robot) -> Game {
 
 pub fn Game.welcome(self) -> Text { views.welcome(@robot.secret.moods.size, @robot.face()) }
 
-// The answer is empty for a blank line.
+// Returns none for a line with a mistake in it.
+fn command_in(line: Str) -> Command? {
+  Command.parse(line) catch _ { return none }
+}
+
+// The answer is empty for a blank line. This is the only way to change a game from outside, so the
+// game's rules are claimed here.
 pub fn Game.answer(edit self, line: Str) -> Text {
+  spec asked = command_in(line)
+
+  // A line with a mistake in it does nothing.
+  claim if asked is none { identical(self, old self) }
+
+  // Only remarks move the robot.
+  claim match asked {
+    some(:tell(run)) => @robot.has_heard(old @robot, run)
+    else => identical(@robot, old @robot)
+  }
+
+  // Only drawing changes the chart.
+  claim asked is some(:draw(_)) or identical(@chart, old @chart)
+
+  // There's no way to win but by testing a chart that behaves like the robot.
+  claim if @status is :won and old @status is not :won {
+    asked is some(:test_chart) and any mood: Text { behaves_like(@robot, @chart, mood) }
+  }
+
+  // And such a chart wins when it's tested.
+  claim every mood, _ in @chart.moods {
+    if asked is some(:test_chart) and behaves_like(@robot, @chart, mood) { @status is :won }
+  }
+
+  // There's no other way to end a game but to ask.
+  claim match asked {
+    some(:give_up | :quit) => @status is :left
+    some(:test_chart) => @status is :won or @status == old @status
+    else => @status == old @status
+  }
+
+  // A win reports these counts.
+  claim @hint_count == old @hint_count + if asked is some(:hint) { 1 } else { 0 }
+  claim @test_count
+    == old @test_count
+      + if asked is some(:test_chart) and @chart.has_face(@robot.face()) { 1 } else { 0 }
+
   command = Command.parse(line) catch mistake { return mistake.message() }
   @obey(command)
 }
@@ -39,23 +86,6 @@ pub fn Game.answer(edit self, line: Str) -> Text {
 fn Game.reading(self) -> read Reading { @readings[@readings.size - 1] }
 
 fn Game.obey(edit self, command: Command) -> Text {
-  // The robot's rules never change, and only remarks move it.
-  claim identical(@robot.secret, old @robot.secret)
-  claim match command {
-    :tell(run) => @robot.secret.after(old @robot.mood(), run) == @robot.mood()
-    else => @robot.path == old @robot.path
-  }
-
-  // There's no way to win but by testing a chart that behaves like the robot.
-  claim if @status is :won and old @status is not :won {
-    command is :test_chart and any mood: Text { behaves_like(@robot, @chart, mood) }
-  }
-
-  // And such a chart wins when it's tested.
-  claim every mood, _ in @chart.moods {
-    if command is :test_chart and behaves_like(@robot, @chart, mood) { @status is :won }
-  }
-
   match command {
     :nothing => ""
     :tell(run) => @tell(run)
@@ -81,13 +111,11 @@ fn Game.obey(edit self, command: Command) -> Text {
 }
 
 fn Game.tell(edit self, run: [Remark]) -> Text {
-  // The robot goes where the run leads from the mood that it was in.
-  claim identical(@robot.secret, old @robot.secret)
-  claim @robot.secret.after(old @robot.mood(), run) == @robot.mood()
+  claim @robot.has_heard(old @robot, run)
 
   var lines = List<Text>()
   for at, remark in run {
-    invariant @robot.secret.after(old @robot.mood(), run[..at]) == @robot.mood()
+    invariant @robot.has_heard(old @robot, run[..at])
 
     @robot.hear(remark)
     said = Exchange { remark, face: @robot.face() }
@@ -112,6 +140,8 @@ fn Game.draw(edit self, change: Change) -> Text {
 }
 
 fn Game.test_chart(edit self) -> Text {
+  claim @status == old @status
+    or (@status is :won and any mood: Text { behaves_like(@robot, @chart, mood) })
   claim every mood, _ in @chart.moods {
     if behaves_like(@robot, @chart, mood) { @status is :won }
   }

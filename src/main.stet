@@ -18,6 +18,9 @@ Options is cli.Cli
 const random_seeds = 1_000_000
 
 fn main() -> u8 {
+  // There's one game, so the robot is never swapped for a fresh one.
+  claim Game.new.calls.size <= 1
+
   options = cli.read<Options>("eyebrows") catch e { return cli.report(e) }
   seed = options.seed else Random.below(random_seeds)
   Console.print("(To meet this robot again: --moods {options.moods} --seed {seed})\n")
@@ -29,6 +32,13 @@ fn main() -> u8 {
 }
 
 fn play(take game: Game) {
+  // The game hears the lines that the player types, each once, and no others.
+  claim before Game.answer(_, heard) {
+    last io.Reader.read_line returned some(typed) and heard == typed.utf8_lossy()
+  }
+
+  claim before Game.answer(_, _) { Game.answer.calls.size + 1 == io.Reader.read_line.calls.size }
+
   Console.print("{game.welcome()}\n")
   var input = io.stdin()
   while game.status is :playing and input.read_line() is some(line) {

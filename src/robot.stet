@@ -27,3 +27,12 @@ pub fn Robot.hear(edit self, remark: Remark) {
 
   @path.push(@secret.next(@mood(), remark) else panic("the robot has no blank arrows"))
 }
+
+// This is the robot `before`, once it has taken one step on its own chart for each remark of the
+// run, and no others.
+pub spec fn Robot.has_heard(self, before: Robot, run: [Remark]) -> Bool {
+  identical(@secret, before.secret)
+    and @secret.after(before.mood(), run) == @mood()
+    and @path.size == before.path.size + run.size
+    and before.path.is_prefix_of(@path)
+}
