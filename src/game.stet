@@ -1,35 +1,34 @@
 // One game, which answers each of the player's lines with some text.
-import ./chart { Chart }
+part secrecy
+
 import ./command { Command }
-import ./compare { Pair, compare }
-import ./drawing { Change }
 import ./hints
 import ./judge { behaves_like, judge, true_face }
-import ./remark { Remark }
+import ./notebook { Notebook }
 import ./robot { Robot }
-import ./trail { Reading }
-import ./transcript { Exchange, Transcript }
 import ./views
 
 pub type Status = playing | won | left
 
 pub type Game {
   robot: Robot,
-  transcript: Transcript,
-  chart: Chart = Chart {},
-  readings: List<Reading>,  // The chart's reading of each line, redone when the chart changes.
+  notebook: Notebook,
   test_count: Size = 0,
   hint_count: Size = 0,
   pub readonly status: Status = :playing,
 }
+  // The transcript has each remark that has moved the robot, and the face that it then wore.
+  claim @robot.has_shown(@notebook.transcript)
   // The robot's rules never change, and nothing undoes what it has been through.
   claim every method {
     identical(@robot.secret, old @robot.secret) and (old @robot.path).is_prefix_of(@robot.path)
   }
 
 pub fn Game.new(take robot: Robot) -> Game {
-  transcript = Transcript { first_face: robot.face() }
-  Game { robot, transcript, readings: trail.follow(Chart {}, transcript) }
+  require robot.path.size == 1  // Anything that it had heard would be missing from the transcript.
+
+  notebook = Notebook.new(robot.face())
+  Game { robot, notebook }
 }
 
 pub fn Game.welcome(self) -> Text { views.welcome(@robot.secret.moods.size, @robot.face()) }
@@ -53,17 +52,24 @@ pub fn Game.answer(edit self, line: Str) -> Text {
     else => identical(@robot, old @robot)
   }
 
+  // Remarks go into the transcript as they were typed.
+  claim if asked is some(:tell(run)) {
+    @notebook.transcript.remarks() == old @notebook.transcript.remarks() + run
+  }
+
   // Only drawing changes the chart.
-  claim asked is some(:draw(_)) or identical(@chart, old @chart)
+  claim asked is some(:draw(_)) or identical(@notebook.chart, old @notebook.chart)
 
   // There's no way to win but by testing a chart that behaves like the robot.
   claim if @status is :won and old @status is not :won {
-    asked is some(:test_chart) and any mood: Text { behaves_like(@robot, @chart, mood) }
+    asked is some(:test_chart) and any mood: Text { behaves_like(@robot, @notebook.chart, mood) }
   }
 
   // And such a chart wins when it's tested.
-  claim every mood, _ in @chart.moods {
-    if asked is some(:test_chart) and behaves_like(@robot, @chart, mood) { @status is :won }
+  claim every mood, _ in @notebook.chart.moods {
+    if asked is some(:test_chart) and behaves_like(@robot, @notebook.chart, mood) {
+      @status is :won
+    }
   }
 
   // There's no other way to end a game but to ask.
@@ -77,22 +83,20 @@ pub fn Game.answer(edit self, line: Str) -> Text {
   claim @hint_count == old @hint_count + if asked is some(:hint) { 1 } else { 0 }
   claim @test_count
     == old @test_count
-      + if asked is some(:test_chart) and @chart.has_face(@robot.face()) { 1 } else { 0 }
+      + if asked is some(:test_chart) and @notebook.chart.has_face(@robot.face()) { 1 } else { 0 }
 
   command = Command.parse(line) catch mistake { return mistake.message() }
   @obey(command)
 }
 
-fn Game.reading(self) -> read Reading { @readings[@readings.size - 1] }
-
 fn Game.obey(edit self, command: Command) -> Text {
   match command {
     :nothing => ""
-    :tell(run) => @tell(run)
-    :draw(change) => @draw(change)
-    :chart => views.chart_report(@chart, @readings)
-    :log => views.log(@transcript, @readings)
-    :apart(moods) => @tell_apart(moods)
+    :tell(run) => @notebook.record(@robot.listen(run))
+    :draw(change) => @notebook.draw(change)
+    :chart => views.chart_report(@notebook.chart, @notebook.readings)
+    :log => views.log(@notebook.transcript, @notebook.readings)
+    :apart(moods) => @notebook.tell_apart(moods)
     :hint => {
       @hint_count += 1
       views.hint(@robot, hints.suggest(@robot))
@@ -110,61 +114,28 @@ fn Game.obey(edit self, command: Command) -> Text {
   }
 }
 
-fn Game.tell(edit self, run: [Remark]) -> Text {
-  claim @robot.has_heard(old @robot, run)
-
-  var lines = List<Text>()
-  for at, remark in run {
-    invariant @robot.has_heard(old @robot, run[..at])
-
-    @robot.hear(remark)
-    said = Exchange { remark, face: @robot.face() }
-    reading = trail.read_next(@chart, @reading(), said)
-    @transcript.exchanges.push(said)
-    lines.push(views.exchange(@transcript.last_line(), said))
-    if reading.is_surprise { lines.push(views.surprise) }
-    @readings.push(reading)
-  }
-
-  if not @chart.moods.is_empty() { lines.push(views.whereabouts(@reading())) }
-  lines.join("\n")
-}
-
-fn Game.draw(edit self, change: Change) -> Text {
-  drawing.apply(edit @chart, change) catch missing { return views.no_such_mood(missing.name) }
-  @readings = trail.follow(@chart, @transcript)
-  match change {
-    :mood(name, _) | :face(name, _) | :arrow(name, _, _) => views.drawn(@chart, name)
-    :erase(name) => "Erased {name}."
-  }
-}
-
 fn Game.test_chart(edit self) -> Text {
   claim @status == old @status
-    or (@status is :won and any mood: Text { behaves_like(@robot, @chart, mood) })
-  claim every mood, _ in @chart.moods {
-    if behaves_like(@robot, @chart, mood) { @status is :won }
+    or (@status is :won and any mood: Text { behaves_like(@robot, @notebook.chart, mood) })
+  claim every mood, _ in @notebook.chart.moods {
+    if behaves_like(@robot, @notebook.chart, mood) { @status is :won }
   }
 
   // The player can see this flaw for themselves, so it doesn't count as a test.
-  if @chart.wearing(@robot.face()).is_empty() {
-    prove every mood, _ in @chart.moods { @chart.face_after(mood, []) != true_face(@robot, []) }
+  if @notebook.chart.wearing(@robot.face()).is_empty() {
+    prove every mood, _ in @notebook.chart.moods {
+      @notebook.chart.face_after(mood, []) != true_face(@robot, [])
+    }
+
     return views.untestable(@robot.face())
   }
 
   @test_count += 1
-  match judge(@robot, @chart, @reading().moods) {
+  match judge(@robot, @notebook.chart, @notebook.reading().moods) {
     :wins(_) => {
       @status = :won
-      views.victory(@robot, @chart, @test_count, @hint_count)
+      views.victory(@robot, @notebook.chart, @test_count, @hint_count)
     }
-    :flawed(flaws) => views.flaws(@chart, flaws)
+    :flawed(flaws) => views.flaws(@notebook.chart, flaws)
   }
-}
-
-// This only reads the player's own chart, so it doesn't count as a hint.
-fn Game.tell_apart(self, moods: Pair) -> Text {
-  if not @chart.moods.has(moods.left) { return views.no_such_mood(moods.left) }
-  if not @chart.moods.has(moods.right) { return views.no_such_mood(moods.right) }
-  views.comparison(@chart, moods, compare(@chart, @chart, moods))
 }

@@ -1,6 +1,7 @@
 import ./factory { MoodCount }
-import ./remark { spell }
+import ./remark { Remark, spell }
 import ./samples { SmallName, stoic }
+import ./trail
 
 fn new_game() -> Game {
   Game.new(Robot.of(stoic(), "calm") else panic("the chart is fair"))
@@ -242,10 +243,10 @@ test "any chart gets a verdict, and its readings are never stale" (moves: List<M
   var game = new_game()
   for move in moves {
     _ = game.answer(move.line())
-    expect game.readings == trail.follow(game.chart, game.transcript)
+    expect game.notebook.readings == trail.follow(game.notebook.chart, game.notebook.transcript)
   }
 
   // A chart with the present face gets at least one run, which is indented.
   verdict = game.answer("test")
-  expect verdict.contains("\n  ") == not game.chart.wearing(game.robot.face()).is_empty()
+  expect verdict.contains("\n  ") == not game.notebook.chart.wearing(game.robot.face()).is_empty()
 }

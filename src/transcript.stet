@@ -7,3 +7,5 @@ pub data Exchange { remark: Remark, face: Face }
 pub data Transcript { first_face: Face, exchanges: List<Exchange> = [] }
 
 pub fn Transcript.last_line(self) -> Size { @exchanges.size }
+
+pub spec fn Transcript.remarks(self) -> [Remark] { @exchanges.map(said => said.remark) }

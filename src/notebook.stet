@@ -1,0 +1,59 @@
+// All that the player has: the transcript, their chart, and what the chart makes of each line. A
+// notebook never sees the robot, so its answers can't give a mood away.
+import ./chart { Chart }
+import ./compare { Pair, compare }
+import ./drawing { Change }
+import ./face { Face }
+import ./trail { Reading }
+import ./transcript { Exchange, Transcript }
+import ./views
+
+pub type Notebook {
+  pub readonly transcript: Transcript,
+  pub readonly chart: Chart = Chart {},
+  pub readonly readings: List<Reading>,  // One for each line, redone when the chart changes.
+}
+
+pub fn Notebook.new(first_face: Face) -> Notebook {
+  transcript = Transcript { first_face }
+  Notebook { transcript, readings: trail.follow(Chart {}, transcript) }
+}
+
+// The chart's reading of the last line.
+pub fn Notebook.reading(self) -> read Reading { @readings[@readings.size - 1] }
+
+// Adds lines to the transcript, and returns them as they're printed.
+pub fn Notebook.record(edit self, exchanges: [Exchange]) -> Text {
+  claim @transcript.exchanges == old @transcript.exchanges + exchanges
+  claim @transcript.first_face == old @transcript.first_face
+
+  var lines = List<Text>()
+  for at, said in exchanges {
+    invariant @transcript.exchanges == old @transcript.exchanges + exchanges[..at]
+
+    reading = trail.read_next(@chart, @reading(), said)
+    @transcript.exchanges.push(said)
+    lines.push(views.exchange(@transcript.last_line(), said))
+    if reading.is_surprise { lines.push(views.surprise) }
+    @readings.push(reading)
+  }
+
+  if not @chart.moods.is_empty() { lines.push(views.whereabouts(@reading())) }
+  lines.join("\n")
+}
+
+pub fn Notebook.draw(edit self, change: Change) -> Text {
+  drawing.apply(edit @chart, change) catch missing { return views.no_such_mood(missing.name) }
+  @readings = trail.follow(@chart, @transcript)
+  match change {
+    :mood(name, _) | :face(name, _) | :arrow(name, _, _) => views.drawn(@chart, name)
+    :erase(name) => "Erased {name}."
+  }
+}
+
+// This only reads the player's own chart, so it doesn't count as a hint.
+pub fn Notebook.tell_apart(self, moods: Pair) -> Text {
+  if not @chart.moods.has(moods.left) { return views.no_such_mood(moods.left) }
+  if not @chart.moods.has(moods.right) { return views.no_such_mood(moods.right) }
+  views.comparison(@chart, moods, compare(@chart, @chart, moods))
+}
