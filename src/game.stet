@@ -3,7 +3,7 @@ part secrecy
 
 import ./command { Command }
 import ./hints
-import ./judge { behaves_like, judge, true_face }
+import ./judge { Flaw, are_right, behaves_like, judge, true_face }
 import ./notebook { Notebook }
 import ./robot { Robot }
 import ./views
@@ -69,6 +69,16 @@ pub fn Game.answer(edit self, line: Str) -> Text {
   claim every mood, _ in @notebook.chart.moods {
     if asked is some(:test_chart) and behaves_like(@robot, @notebook.chart, mood) {
       @status is :won
+    }
+  }
+
+  // A test that's lost reports on the moods that the transcript leaves possible, and on no others.
+  claim if asked is some(:test_chart)
+      and @status is not :won
+      and @notebook.chart.has_face(@robot.face()) {
+    any flaws: List<Flaw> {
+      are_right(flaws, @robot, @notebook.chart, @notebook.reading().moods)
+        and result == views.flaws(@notebook.chart, flaws)
     }
   }
 

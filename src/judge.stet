@@ -39,6 +39,12 @@ pub spec fn is_right_about(flaw: Flaw, robot: Robot, chart: Chart, suspect: Text
   }
 }
 
+// There's one flaw for each suspect.
+pub spec fn are_right(flaws: [Flaw], robot: Robot, chart: Chart, suspects: [Text]) -> Bool {
+  flaws.size == suspects.size
+    and every at, flaw in flaws { is_right_about(flaw, robot, chart, suspects[at]) }
+}
+
 // `suspects` are the chart's moods that the transcript says the robot could be in. They only choose
 // which flaws are reported, and have no say in whether the chart wins.
 pub fn judge(robot: Robot, chart: Chart, suspects: [Text]) -> Verdict {
@@ -49,10 +55,7 @@ pub fn judge(robot: Robot, chart: Chart, suspects: [Text]) -> Verdict {
     if behaves_like(robot, chart, mood) { result is :wins(_) }
   }
 
-  claim if result is :flawed(flaws) {
-    flaws.size == suspects.size
-      and every at, flaw in flaws { is_right_about(flaw, robot, chart, suspects[at]) }
-  }
+  claim if result is :flawed(flaws) { are_right(flaws, robot, chart, suspects) }
 
   for mood, _ in chart.moods {
     if find_flaw(robot, chart, mood) is none { return :wins(mood) }

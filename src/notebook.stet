@@ -13,6 +13,7 @@ pub type Notebook {
   pub readonly chart: Chart = Chart {},
   pub readonly readings: List<Reading>,  // One for each line, redone when the chart changes.
 }
+  claim trail.is_trail(@chart, @transcript, @readings)
 
 pub fn Notebook.new(first_face: Face) -> Notebook {
   transcript = Transcript { first_face }
