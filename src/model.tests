@@ -1,0 +1,92 @@
+// A slow, plain version of the game, written from README.md and NOTES.md. Keep it from calling the
+// game's own logic, or one slip would be in both.
+import ./remark { Remark }
+import ./robot { Robot }
+
+// A mood, with where good, bad and joke lead. A blank arrow is "?", which names no mood.
+pub data Row { name: Text, face: Text, arrows: List<Text> = ["?", "?", "?"] }
+pub data Sheet { rows: List<Row> = [] }
+
+pub fn Sheet.face(self, name: Str) -> Text? { @rows.first_where(row => row.name == name)?.face }
+
+pub fn Sheet.wearing(self, face: Str) -> List<Text> {
+  @rows.filter(row => row.face == face).map(row => row.name)
+}
+
+// Returns "?" once a blank arrow has been met.
+pub fn Sheet.after(self, start: Str, run: [Remark]) -> Text {
+  var name: Text = start
+  for remark in run {
+    row = @rows.first_where(row => row.name == name) else return "?"
+    name = row.arrows[Int(remark)]
+  }
+
+  if @face(name) is none { "?" } else { name }
+}
+
+pub data Model {
+  secret: Sheet,
+  moods: List<Text>,  // The robot's mood at each line.
+  remarks: List<Remark> = [],
+  chart: Sheet = Sheet {},
+}
+
+pub fn Model.new(robot: Robot) -> Model {
+  rows = robot.secret.moods.map((name, mood) => {
+    arrows: List<Text> = [mood.good else "?", mood.bad else "?", mood.joke else "?"]
+    Row { name, face: "{mood.face}", arrows }
+  })
+
+  Model { secret: Sheet { rows }, moods: [robot.path[0]] }
+}
+
+pub fn Model.mood(self) -> Str { @moods[@remarks.size] }
+
+pub fn Model.face_at(self, line: Int) -> Text {
+  @secret.face(@moods[line]) else panic("the robot has no blank arrows")
+}
+
+pub fn Model.hear(edit self, remark: Remark) {
+  @moods.push(@secret.after(@mood(), [remark]))
+  @remarks.push(remark)
+}
+
+// Returns the mood's row, which is added if it's new.
+pub fn Model.draw(edit self, name: Str, face: Str) -> Int {
+  if @chart.face(name) is none { @chart.rows.push(Row { name, face }) }
+  at = @chart.rows.find_where(row => row.name == name) else panic("it has been drawn")
+  @chart.rows[at].face = face
+  at
+}
+
+// Returns false if the name is nowhere on the chart.
+pub fn Model.erase(edit self, name: Str) -> Bool {
+  was_there = @chart.rows.any(row => row.name == name or row.arrows.has(name))
+  @chart.rows.retain(row => row.name != name)
+  for edit row in @chart.rows {
+    row.arrows = row.arrows.map(arrow => if arrow == name { "?" } else { arrow })
+  }
+
+  was_there
+}
+
+pub data Note { possible: List<Text>, is_unexpected: Bool = false }
+
+// What the chart makes of each line, worked out afresh from line 0.
+pub fn Model.notes(self) -> List<Note> {
+  var notes: List<Note> = [Note { possible: @chart.wearing(@face_at(0)) }]
+  for line, remark in @remarks {
+    wearers = @chart.wearing(@face_at(line + 1))
+    targets = notes[line].possible.map(name => @chart.after(name, [remark]))
+    is_predicted = not targets.is_empty() and not targets.has("?")
+    fitting = wearers.filter(name => targets.has(name))
+    notes.push(Note {
+      possible: if is_predicted and not fitting.is_empty() { fitting } else { wearers },
+      is_unexpected: is_predicted and fitting.is_empty(),
+    })
+  }
+
+  notes
+}
+
+pub fn Model.possible(self) -> List<Text> { @notes()[@remarks.size].possible }
