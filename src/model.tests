@@ -29,6 +29,9 @@ pub data Model {
   moods: List<Text>,  // The robot's mood at each line.
   remarks: List<Remark> = [],
   chart: Sheet = Sheet {},
+  test_count: Int = 0,
+  hint_count: Int = 0,
+  is_won: Bool = false,
 }
 
 pub fn Model.new(robot: Robot) -> Model {
@@ -90,3 +93,58 @@ pub fn Model.notes(self) -> List<Note> {
 }
 
 pub fn Model.possible(self) -> List<Text> { @notes()[@remarks.size].possible }
+
+// Where two moods end up when both are told the same run.
+data Ends { left: Text, right: Text }
+
+pub data Contrast {
+  shortest: Int? = none,    // The length of the shortest run that ends on different faces.
+  has_blank: Bool = false,  // Whether a blank arrow was met before such a run was found.
+}
+
+// Tries each length of run in turn. A shortest run never comes back to the same pair of moods, so
+// it's no longer than the number of pairs.
+pub fn contrast(left: Sheet, left_start: Str, right: Sheet, right_start: Str) -> Contrast {
+  var all_ends: List<Ends> = [Ends { left: left_start, right: right_start }], has_blank = false
+  for length in 0..=left.rows.size * right.rows.size {
+    if all_ends.any(ends => left.face(ends.left) != right.face(ends.right)) {
+      return Contrast { shortest: length, has_blank }
+    }
+
+    var longer = List<Ends>()
+    for ends in all_ends {
+      for remark in Remark.all {
+        next = Ends {
+          left: left.after(ends.left, [remark]),
+          right: right.after(ends.right, [remark]),
+        }
+
+        if next.left == "?" or next.right == "?" {
+          has_blank = true
+        } else {
+          longer.push_unique(next)
+        }
+      }
+    }
+
+    all_ends = longer
+  }
+
+  Contrast { has_blank }
+}
+
+pub fn Model.twins(self, mood: Str) -> List<Text> {
+  face = @secret.face(mood) else panic("it's one of the robot's moods")
+  @secret.wearing(face).filter(other => other != mood)
+}
+
+// Returns how many remarks it takes to get the robot into a mood that has a lookalike.
+pub fn Model.distance_to_twins(self) -> Int {
+  var moods: List<Text> = [@mood()], distance = 0
+  while moods.all(mood => @twins(mood).is_empty()) {
+    moods = moods.flat_map(mood => Remark.all.map(remark => @secret.after(mood, [remark])))
+    distance += 1
+  }
+
+  distance
+}

@@ -14,6 +14,9 @@ pub type Move =
   | help
   | blank
   | mistake(Text)
+  | apart(Text, Text)
+  | hint
+  | test_chart
 
 pub fn Move.line(self) -> Text {
   match self {
@@ -27,6 +30,9 @@ pub fn Move.line(self) -> Text {
     :help => "help"
     :blank => " "
     :mistake(line) => line
+    :apart(left, right) => "apart {left} {right}"
+    :hint => "hint"
+    :test_chart => "test"
   }
 }
 
@@ -53,10 +59,18 @@ pub fn random_moves(secret: Sheet, seed: Int, count: Size) -> List<Move> {
   targets = names + ["?"]
   faces = secret.rows.map(row => row.face) + ["^-^"]
 
-  var moves = if rng.below(2) == 0 { copy right } else { List<Move>() }
+  var moves = List<Move>()
+  if rng.below(3) > 0 {
+    // Begin with one arrow wrong or blank, so that the first test doesn't end the game.
+    mood = pick(edit rng, secret.rows)
+    remark = pick(edit rng, Remark.all)
+    wrong = targets.filter(target => target != "my-{mood.arrows[Int(remark)]}")
+    moves = right + [:arrow("my-{mood.name}", remark, pick(edit rng, wrong))]
+  }
+
   for _ in 0..count {
     name = pick(edit rng, names)
-    moves.push(match rng.below(15) {
+    moves.push(match rng.below(21) {
       0..=3 => :say(List.filled_by(1 + rng.below(3), _ => pick(edit rng, Remark.all)))
       4 | 5 => pick(edit rng, right)
       6 => :face(name, pick(edit rng, faces))
@@ -70,6 +84,9 @@ pub fn random_moves(secret: Sheet, seed: Int, count: Size) -> List<Move> {
       11 => :chart
       12 => :log
       13 => if rng.below(2) == 0 { :help } else { :blank }
+      14 | 15 => :apart(name, pick(edit rng, names))
+      16 | 17 => :hint
+      18 | 19 => :test_chart
       else => :mistake(pick(edit rng, mistakes))
     })
   }

@@ -2,8 +2,8 @@
 import ./command { Command }
 import ./factory { MoodCount }
 import ./game { Game }
-import ./model { Model, Row }
-import ./player { Move, random_moves }
+import ./model { Contrast, Model, Row, Sheet, contrast }
+import ./player { Move, random_moves, right_moves }
 import ./remark { Remark }
 import ./small_talk
 import ./views
@@ -79,8 +79,140 @@ fn log(model: Model) -> List<Text> {
   lines
 }
 
+// Several runs may be right, so the model reads the one on this line of the reply, and checks it.
+fn run_at(reply: [Text], at: Int) -> List<Remark> {
+  line = reply.get(at) else panic("a run is missing from {reply}")
+  line.words().map(word => Remark.from_name(word) else panic("\"{line}\" isn't a run"))
+}
+
+fn ending(sheet: Sheet, start: Str, run: [Remark]) -> Text {
+  sheet.face(sheet.after(start, run)) else panic("{run} meets a blank arrow")
+}
+
+fn apart(chart: Sheet, left: Str, right: Str, reply: [Text]) -> List<Text> {
+  if chart.face(left) is none { return [no_such_mood(left)] }
+  if chart.face(right) is none { return [no_such_mood(right)] }
+
+  found = contrast(chart, left, chart, right)
+  if found == Contrast {} {
+    return ["By your chart, nothing tells {left} from {right}. They're one mood."]
+  }
+
+  if found.shortest == 0 { return ["Their faces already tell {left} from {right}."] }
+
+  run = run_at(reply, 1)
+  if found.shortest is none {
+    expect chart.after(left, run) == "?" or chart.after(right, run) == "?"
+    opening = "Nothing on your chart tells {left} from {right} yet."
+    return ["{opening} It has no answer for this run:", reply[1]]
+  }
+
+  (left_face, right_face) = (ending(chart, left, run), ending(chart, right, run))
+  expect left_face != right_face
+  endings = "{left_face} from {left}, but on {right_face} from {right}"
+  ["By your chart, this run ends on {endings}:", reply[1]]
+}
+
+fn hint(edit model: Model, reply: [Text]) -> List<Text> {
+  model.hint_count += 1
+  var lines = List<Text>(), subject = "The robot's present mood", mood: Text = model.mood()
+  if model.distance_to_twins() > 0 {
+    approach = run_at(reply, 1)
+    expect approach.size == model.distance_to_twins()
+    lines = ["No other mood wears the robot's present face, so first say:", reply[1]]
+    subject = "The mood that this leads to"
+    mood = model.secret.after(mood, approach)
+  }
+
+  var twins = model.twins(mood), sighting = "which you haven't met yet"
+  if model.moods.find_last_where(past => twins.has(past)) is some(line) {
+    twins = [model.moods[line]]
+    sighting = "last seen at line {line}"
+  }
+
+  at = lines.size + 1
+  run = run_at(reply, at + 1)
+  own_face = ending(model.secret, mood, run)
+  truths = twins
+    .map(twin => ending(model.secret, twin, run))
+    .filter(face => face != own_face)
+    .map(face => "This run ends on {own_face} from that mood, but on {face} from its lookalike:")
+  expect truths.has(reply[at])
+  lines + ["{subject} has a lookalike, {sighting}.", reply[at], reply[at + 1]]
+}
+
+fn flaw(model: Model, mood: Str, run: [Remark]) -> Text {
+  shortest = contrast(model.secret, model.mood(), model.chart, mood).shortest
+  if shortest is none {
+    expect model.chart.after(mood, run) == "?"
+    return "From {mood}, your chart predicts nothing wrong, but has no answer for this run:"
+  }
+
+  predicted = ending(model.chart, mood, run)
+  expect shortest == run.size and ending(model.secret, model.mood(), run) != predicted
+  "From {mood}, your chart ends this run on {predicted}, and the robot won't:"
+}
+
+fn confession(model: Model) -> List<Text> {
+  ["In its own words, the robot began {model.moods[0]}, and is now {model.mood()}:", ""]
+    + table_of(model.secret.rows)
+}
+
+fn names_for(model: Model, mood: Str) -> List<Text> {
+  model.chart.rows
+    .map(row => row.name)
+    .filter(name => contrast(model.secret, mood, model.chart, name) == Contrast {})
+}
+
+fn victory(model: Model) -> List<Text> {
+  remarks = model.remarks.size.with_noun("remark", "remarks")
+  tests = model.test_count.with_noun("test", "tests")
+  hints = model.hint_count.with_noun("hint", "hints")
+  var lines: List<Text> = [
+    "You win! Your chart behaves exactly like the robot, which has never felt so",
+    "understood. It took {remarks}, {tests} and {hints}.",
+    "",
+  ]
+
+  lines += confession(model) + [""]
+  for row in model.secret.rows {
+    lines.push("What it calls {row.name}, you call {names_for(model, row.name).join(" or ")}.")
+  }
+
+  size = model.secret.rows.size
+  if size == 8 {
+    return lines + ["", "No robot is more complicated than that one."]
+  }
+
+  lines + ["", "For a more complicated robot, try --moods {size + 1}."]
+}
+
+fn verdict(edit model: Model, reply: [Text]) -> List<Text> {
+  face = model.face_at(model.remarks.size)
+  if model.chart.wearing(face).is_empty() {
+    return ["The robot wears {face} right now, and no mood on your chart does. Draw one first."]
+  }
+
+  model.test_count += 1
+  model.is_won = not names_for(model, model.mood()).is_empty()
+  if model.is_won { return victory(model) }
+
+  possible = model.possible()
+  if possible is [only] {
+    return ["Not yet. {flaw(model, only, run_at(reply, 1))}", reply[1]]
+  }
+
+  var lines: List<Text> = ["Not yet, whichever of your moods the robot is in."]
+  for mood in possible {
+    at = lines.size + 1
+    lines += [flaw(model, mood, run_at(reply, at)), reply[at]]
+  }
+
+  lines
+}
+
 // Makes the move in the model, and returns the reply that's due.
-fn due_reply(edit model: Model, move: Move) -> List<Text> {
+fn due_reply(edit model: Model, move: Move, reply: [Text]) -> List<Text> {
   match move {
     :say(run) => say(edit model, run)
     :face(name, face) => {
@@ -107,16 +239,26 @@ fn due_reply(edit model: Model, move: Move) -> List<Text> {
       _ = Command.parse(line) catch mistake { return [mistake.message()] }
       panic("\"{line}\" should be a mistake")
     }
+    :apart(left, right) => apart(model.chart, left, right, reply)
+    :hint => hint(edit model, reply)
+    :test_chart => verdict(edit model, reply)
   }
 }
 
 fn play(mood_count: MoodCount, seed: Int) {
   robot = factory.build(mood_count, seed)
   var model = Model.new(robot), game = Game.new(robot)
-  for move in random_moves(model.secret, seed, 40) {
-    expect squeezed(game.answer(move.line())) == due_reply(edit model, move)
-    expect game.status == :playing
+  for move in random_moves(model.secret, seed, 40) + right_moves(model.secret) + [:test_chart] {
+    reply = squeezed(game.answer(move.line()))
+    expect reply == due_reply(edit model, move, reply)
+    expect game.status == if model.is_won { :won } else { :playing }
+    if model.is_won { break }
+
+    var quitter = copy game
+    expect squeezed(quitter.answer("reveal")) == confession(model)
   }
+
+  expect game.status == :won
 }
 
 test "games at every size agree with the model" { play(each(3..=8), each(0..4)) }
