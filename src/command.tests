@@ -33,3 +33,19 @@ test "drawing mistakes" {
 
 expect Command.parse("apart a b") == :apart(Pair { left: "a", right: "b" })
 expect Command.parse("apart a") fails Mistake.usage("apart NAME NAME")
+
+test "case matters in names, and not in commands or remarks" {
+  expect Command.parse("MOOD Calm --- Glum ? calm")
+    == :draw(:mood("Calm", Mood { face: face_of("---"), good: "Glum", joke: "calm" }))
+  expect Command.parse("Arrow Calm JOKE Glum") == :draw(:arrow("Calm", :joke, "Glum"))
+  expect Command.parse("Erase Calm") == :draw(:erase("Calm"))
+  expect Command.parse("Apart Calm Glum") == :apart(Pair { left: "Calm", right: "Glum" })
+}
+
+test "a mood may be named like a remark or a command" {
+  name = each("good", "gj", "test", "mood", "---", "triste\u{301}")
+  expect Command.parse("mood {name} ---") == :draw(:face(name, face_of("---")))
+  expect Command.parse("arrow {name} g {name}") == :draw(:arrow(name, :good, name))
+}
+
+expect Command.parse(each("quit", "exit")) == :quit

@@ -14,6 +14,31 @@ fn Game.play(edit self, lines: [Str]) -> Text {
   answer
 }
 
+test "the welcome shows the number of moods and the first face" {
+  welcome = Game.new(factory.build(4, 7)).welcome()
+  expect welcome.contains("It has 4 moods") and welcome.contains("|  -   ~   -  |")
+  expect welcome.ends_with("\n   0        -~-")
+}
+
+test "help lists each command" {
+  var game = new_game()
+  command = each(
+    "good, bad, joke",
+    "log",
+    "mood",
+    "arrow",
+    "erase",
+    "chart",
+    "apart",
+    "hint",
+    "test",
+    "reveal",
+    "quit",
+  )
+  expect game.answer(each("help", "HELP", "?")).contains("\n  {command} ")
+  expect game.robot.path == ["calm"]
+}
+
 test "each remark adds a line, and carries on from the last" {
   var game = new_game()
   expect game.play(["bad", "bad bad"]) == """
@@ -35,6 +60,16 @@ test "a mistake leaves the robot where it was" {
   expect game.answer("bad luck")
     == `I don't follow "bad luck". Say good, bad or joke, or ask for help.`
   expect game.robot.path == ["calm"]
+}
+
+test "a drawing mistake says what's wrong" {
+  var game = new_game()
+  expect game.answer("mood a :-)")
+    == `":-)" isn't a face. A face is three of - ^ / \ ~, such as /^\.`
+  expect game.answer("arrow a pun b") == `"pun" isn't a remark. The remarks are good, bad and joke.`
+  expect game.answer("mood ? ---")
+    == "A mood can be called anything but ?, which stands for a blank arrow."
+  expect game.answer("erase") == "Write it like this: erase NAME"
 }
 
 test "the chart is shown as it's drawn" {

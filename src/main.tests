@@ -1,5 +1,7 @@
 // These tests run the real main on a simulated machine.
-import server/scenarios { becomes_true, run_command, start_command }
+import server/scenarios { CommandResult, becomes_true, run_command, start_command }
+import ./model { Model }
+import ./player { random_moves, right_moves }
 
 fn with_tool(scene: fn()) { scenarios.run(main, autostart: false, scene) }
 
@@ -28,6 +30,34 @@ test "the game ends at quit, or when the input does" with scenarios {
     expect left.exit_code == 0 and left.stdout.ends_with("all three eyebrows.\n\n")
     ended = run_command("", input: "joke")
     expect ended.exit_code == 0 and ended.stdout.contains("   1  joke  ")
+  })
+}
+
+test "a whole game prints its replies and nothing else, and stops at its end" with scenarios {
+  mood_count = each(3, 5, 8)
+  ending = each("test", "reveal", "quit")
+  robot = factory.build(mood_count, 12)
+  secret = Model.new(robot).secret
+  moves = random_moves(secret, mood_count, 40).filter(move => move is not :test_chart)
+  lines = (moves + right_moves(secret)).map(move => move.line()) + ["help", ending]
+
+  var game = Game.new(robot)
+  var stdout = "(To meet this robot again: --moods {mood_count} --seed 12)\n\n{game.welcome()}\n\n"
+  for line in lines {
+    reply = game.answer(line)
+    if not line.is_blank() { stdout.add("{reply}\n\n") }
+  }
+
+  with_tool(() => {
+    played = run_command("--moods {mood_count} --seed 12", input: lines.join("\n") + "\njoke\n")
+    expect played == CommandResult { exit_code: 0, stdout }
+  })
+}
+
+test "with no seed, games get different robots" with scenarios {
+  with_tool(() => {
+    reveals = List.filled_by(3, _ => run_command("", input: "reveal\n").stdout)
+    expect Set.of(reveals.map(stdout => stdout.lines()[1..].join("\n"))).size == 3
   })
 }
 

@@ -14,6 +14,12 @@ printf '\377\376\r\ngood news\r\n' | "$PROGRAM" --seed 1 > out
 expect_text "I don't follow"
 expect_text '   1  good  '
 
+# A folder is input that can't be read.
+code=0
+"$PROGRAM" --seed 1 < . > /dev/null 2> out || code=$?
+[ "$code" = 2 ] || { echo "expected exit code 2, but got $code"; exit 1; }
+expect_text 'eyebrows: '
+
 # Prints the commands that draw a robot's chart, with this many copies of each mood. Every arrow
 # leads on to the next copy, so the chart is large and still right.
 draw_answer() {
