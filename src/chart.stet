@@ -88,13 +88,30 @@ pub fn Chart.wearing(self, face: Face) -> List<Text> {
 // Returns a shortest run to each mood that can be reached from `start`, nearest first.
 pub fn Chart.routes(self, start: Str) -> Map<Text, List<Remark>> {
   claim every name, run in result { @after(start, run) == name }
+  claim every run: List<Remark> {
+    if @after(start, run) is some(name) { result.has(name) }
+  }
 
   var routes = Map<Text, List<Remark>>(), waiting = Deque<Text>()
   routes[start] = []
   waiting.push_back(start)
   while waiting.pop_front() is some(name) {
+    invariant routes.has(start)
+    invariant every found, _ in routes {
+      waiting.any(w => w == found) or is_explored(self, routes, found)
+    }
+
     route = routes.get(name) else panic("a waiting mood has a route")
-    for remark in Remark.all {
+    for at, remark in Remark.all {
+      invariant routes.has(start)
+      invariant every found, _ in routes {
+        found == name or waiting.any(w => w == found) or is_explored(self, routes, found)
+      }
+
+      invariant every done in Remark.all[..at] {
+        if @step(name, done) is some(target) { routes.has(target) }
+      }
+
       if @next(name, remark) is some(target) and not routes.has(target) {
         routes[target] = route + [remark]
         waiting.push_back(target)
@@ -102,5 +119,31 @@ pub fn Chart.routes(self, start: Str) -> Map<Text, List<Remark>> {
     }
   }
 
+  prove every run: List<Remark> {
+    if @after(start, run) is some(name) { routes.has(name) }
+  } by {
+    stays_on_routes(self, routes, start, run)
+  }
+
   routes
+}
+
+// Every arrow from this mood leads to one that has a route.
+spec fn is_explored(chart: Chart, routes: Map<Text, List<Remark>>, name: Text) -> Bool {
+  every remark: Remark {
+    if chart.step(name, remark) is some(target) { routes.has(target) }
+  }
+}
+
+proof fn stays_on_routes(
+  chart: Chart,
+  routes: Map<Text, List<Remark>>,
+  start: Text,
+  run: [Remark],
+) {
+  require routes.has(start), every name, _ in routes { is_explored(chart, routes, name) }
+
+  claim if chart.after(start, run) is some(name) { routes.has(name) }
+
+  if run.size > 0 { stays_on_routes(chart, routes, start, run[..run.size - 1]) }
 }

@@ -17,6 +17,10 @@ pub spec fn can_tell_apart(chart: Chart, left: Text, right: Text) -> Bool {
   any run: List<Remark> { tells_apart(chart, chart, Pair { left, right }, run) }
 }
 
+pub spec fn has_twin(chart: Chart, name: Text) -> Bool {
+  any other, twin in chart.moods { other != name and chart.wears(name, twin.face) }
+}
+
 pub spec fn has_lookalikes(chart: Chart) -> Bool {
   any name, mood in chart.moods {
     any other, twin in chart.moods { other != name and twin.face == mood.face }
@@ -42,6 +46,11 @@ pub fn check(chart: Chart) -> Bool {
 
 // Returns the other moods that wear this one's face.
 pub fn lookalikes(chart: Chart, name: Str) -> List<Text> {
+  claim every other: Text {
+    result.has(other)
+      == (chart.moods.has(other) and other != name and chart.face(other) == chart.face(name))
+  }
+
   chart.moods.keys().filter(other => other != name and chart.face(other) == chart.face(name))
 }
 

@@ -1,6 +1,6 @@
 // Suggests remarks that tell two of the robot's lookalike moods apart.
 import ./compare { Pair, compare, tells_apart }
-import ./fairness { lookalikes }
+import ./fairness { has_twin, lookalikes }
 import ./remark { Remark }
 import ./robot { Robot }
 
@@ -17,15 +17,23 @@ pub fn suggest(robot: Robot) -> Hint {
   claim robot.secret.face(result.moods.left) == robot.secret.face(result.moods.right)
   claim tells_apart(robot.secret, robot.secret, result.moods, result.run)
 
-  for name, approach in robot.secret.routes(robot.mood()) {
+  routes = robot.secret.routes(robot.mood())
+  prove every name, _ in robot.secret.moods { routes.has(name) }
+  for name, approach in routes {
+    invariant every passed, _ in routes { _rest.has(passed) or not has_twin(robot.secret, passed) }
+
     twins = lookalikes(robot.secret, name)
     twin = twins.max_by(other => last_line_in(robot, other) else -1) else continue
     moods = Pair { left: name, right: twin }
-    :differ(run) = compare(robot.secret, robot.secret, moods)
-      else panic("any two of the robot's moods can be told apart")
+    :differ(run) = compare(robot.secret, robot.secret, moods) else {
+      prove false  // The robot is fair, so this is never reached.
+      panic("any two of the robot's moods can be told apart")
+    }
+
     return Hint { approach, moods, run }
   }
 
+  prove false  // Nor is this, so there's always a hint.
   panic("the robot has lookalikes, and can reach them")
 }
 
