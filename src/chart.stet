@@ -87,6 +87,7 @@ pub fn Chart.wearing(self, face: Face) -> List<Text> {
 
 // Returns a shortest run to each mood that can be reached from `start`, nearest first.
 pub fn Chart.routes(self, start: Str) -> Map<Text, List<Remark>> {
+  claim terminates
   claim every name, run in result { @after(start, run) == name }
   claim every run: List<Remark> {
     if @after(start, run) is some(name) { result.has(name) }
@@ -96,13 +97,16 @@ pub fn Chart.routes(self, start: Str) -> Map<Text, List<Remark>> {
   routes[start] = []
   waiting.push_back(start)
   while waiting.pop_front() is some(name) {
+    decreases unrouted(self, routes) + waiting.size
     invariant routes.has(start)
     invariant every found, _ in routes {
       waiting.any(w => w == found) or is_explored(self, routes, found)
     }
 
     route = routes.get(name) else panic("a waiting mood has a route")
+    spec work = unrouted(self, routes) + waiting.size
     for at, remark in Remark.all {
+      invariant unrouted(self, routes) + waiting.size <= work
       invariant routes.has(start)
       invariant every found, _ in routes {
         found == name or waiting.any(w => w == found) or is_explored(self, routes, found)
@@ -126,6 +130,10 @@ pub fn Chart.routes(self, start: Str) -> Map<Text, List<Remark>> {
   }
 
   routes
+}
+
+spec fn unrouted(chart: Chart, routes: Map<Text, List<Remark>>) -> Int {
+  chart.moods.keys().count(name => not routes.has(name))
 }
 
 // Every arrow from this mood leads to one that has a route.

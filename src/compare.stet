@@ -31,6 +31,7 @@ pub spec fn agree(left: Chart, right: Chart, start: Pair, run: [Remark]) -> Bool
 pub fn compare(left: Chart, right: Chart, start: Pair) -> Comparison {
   require left.moods.has(start.left), right.moods.has(start.right)
 
+  claim terminates
   claim if result is :same {
     every run: List<Remark> { agree(left, right, start, run) }
   }
@@ -48,6 +49,8 @@ pub fn compare(left: Chart, right: Chart, start: Pair) -> Comparison {
   var blank: List<Remark>? = none
   spec var length = 0
   while not frontier.is_empty() {
+    decreases (unseen(left, right, seen), frontier.size)
+
     // The frontier has the pairs that are first reached by runs of this length. Every other pair
     // that has been seen is settled, so no shorter run tells the moods apart.
     invariant length >= 0
@@ -78,6 +81,15 @@ pub fn compare(left: Chart, right: Chart, start: Pair) -> Comparison {
     frontier = advance(left, right, frontier, edit seen)
     prove every pair in before { is_settled(left, right, seen, pair, blank is none) }
     proof covers_one_more(left, right, start, before, seen, length)
+    proof fewer_unseen(left, right, before, seen)
+    prove if frontier.size > 0 {
+      left.moods.has(frontier[0].pair.left)
+        and right.moods.has(frontier[0].pair.right)
+        and seen.has(frontier[0].pair)
+        and not before.has(frontier[0].pair)
+    }
+
+    prove frontier.size == 0 or unseen(left, right, seen) < unseen(left, right, before)
     spec length += 1
   }
 
@@ -129,6 +141,7 @@ fn advance(left: Chart, right: Chart, frontier: [Visit], edit seen: Set<Pair>) -
     (old seen).has(pair) or any visit in result { visit.pair == pair }
   }
 
+  claim every visit in result { seen.has(visit.pair) and not (old seen).has(visit.pair) }
   claim every visit in frontier { stays_within(left, right, seen, visit.pair) }
   claim every visit in result {
     any from in frontier { follows(left, right, from, visit) }
@@ -141,6 +154,7 @@ fn advance(left: Chart, right: Chart, frontier: [Visit], edit seen: Set<Pair>) -
       (old seen).has(pair) or any visit in found { visit.pair == pair }
     }
 
+    invariant every visit in found { seen.has(visit.pair) and not (old seen).has(visit.pair) }
     invariant every visit in frontier[..at] { stays_within(left, right, seen, visit.pair) }
     invariant every visit in found {
       any earlier in frontier { follows(left, right, earlier, visit) }

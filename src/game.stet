@@ -43,6 +43,8 @@ fn command_in(line: Str) -> Command? {
 pub fn Game.answer(edit self, line: Str) -> Text {
   spec asked = command_in(line)
 
+  claim terminates
+
   // A line with a mistake in it does nothing.
   claim if asked is none { identical(self, old self) }
 

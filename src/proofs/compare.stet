@@ -1,4 +1,4 @@
-// Why the search in `compare` misses no run.
+// Why the search in `compare` misses no run, and ends.
 part of compare
 
 spec fn pair_step(left: Chart, right: Chart, pair: Pair, remark: Remark) -> Pair? {
@@ -125,5 +125,29 @@ proof fn settled_for_good(left: Chart, right: Chart, start: Pair, seen: Set<Pair
 
   claim every run: List<Remark> {
     if is_whole { agree(left, right, start, run) }
+  }
+}
+
+spec fn unseen_with(name: Text, rights: [Text], seen: Set<Pair>) -> Int {
+  rights.count(other => not seen.has(Pair { left: name, right: other }))
+}
+
+// How many pairs the search has yet to see.
+spec fn unseen(left: Chart, right: Chart, seen: Set<Pair>) -> Int {
+  opaque
+
+  claim result >= 0
+
+  left.moods.keys().sum(name => unseen_with(name, right.moods.keys(), seen))
+}
+
+proof fn fewer_unseen(left: Chart, right: Chart, before: Set<Pair>, seen: Set<Pair>) {
+  require every pair in before { seen.has(pair) }
+
+  claim 0 <= unseen(left, right, seen) <= unseen(left, right, before)
+  claim every pair in seen {
+    if not before.has(pair) and left.moods.has(pair.left) and right.moods.has(pair.right) {
+      unseen(left, right, seen) < unseen(left, right, before)
+    }
   }
 }
