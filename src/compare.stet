@@ -48,8 +48,10 @@ pub fn compare(left: Chart, right: Chart, start: Pair) -> Comparison {
   var seen = Set.of([start]), frontier: List<Visit> = [Visit { pair: start, run: [] }]
   var blank: List<Remark>? = none
   spec var length = 0
+  spec lefts = left.moods.keys()
+  spec rights = right.moods.keys()
   while not frontier.is_empty() {
-    decreases (unseen(left, right, seen), frontier.size)
+    decreases (unseen(lefts, rights, seen), frontier.size)
 
     // The frontier has the pairs that are first reached by runs of this length. Every other pair
     // that has been seen is settled, so no shorter run tells the moods apart.
@@ -81,15 +83,15 @@ pub fn compare(left: Chart, right: Chart, start: Pair) -> Comparison {
     frontier = advance(left, right, frontier, edit seen)
     prove every pair in before { is_settled(left, right, seen, pair, blank is none) }
     proof covers_one_more(left, right, start, before, seen, length)
-    proof fewer_unseen(left, right, before, seen)
+    spec newest = frontier.first()?.pair else start
+    proof fewer_unseen(lefts, rights, before, seen, newest)
+    prove if frontier.size > 0 { seen.has(newest) and not before.has(newest) }
     prove if frontier.size > 0 {
-      left.moods.has(frontier[0].pair.left)
-        and right.moods.has(frontier[0].pair.right)
-        and seen.has(frontier[0].pair)
-        and not before.has(frontier[0].pair)
+      left.moods.has(newest.left) and right.moods.has(newest.right)
     }
 
-    prove frontier.size == 0 or unseen(left, right, seen) < unseen(left, right, before)
+    prove if frontier.size > 0 { lefts.has(newest.left) and rights.has(newest.right) }
+    prove frontier.size == 0 or unseen(lefts, rights, seen) < unseen(lefts, rights, before)
     spec length += 1
   }
 

@@ -129,25 +129,62 @@ proof fn settled_for_good(left: Chart, right: Chart, start: Pair, seen: Set<Pair
 }
 
 spec fn unseen_with(name: Text, rights: [Text], seen: Set<Pair>) -> Int {
-  rights.count(other => not seen.has(Pair { left: name, right: other }))
-}
-
-// How many pairs the search has yet to see.
-spec fn unseen(left: Chart, right: Chart, seen: Set<Pair>) -> Int {
-  opaque
-
   claim result >= 0
 
-  left.moods.keys().sum(name => unseen_with(name, right.moods.keys(), seen))
+  last = rights.last() else return 0
+  unseen_with(name, rights[..rights.size - 1], seen)
+    + Int(not seen.has(Pair { left: name, right: last }))
 }
 
-proof fn fewer_unseen(left: Chart, right: Chart, before: Set<Pair>, seen: Set<Pair>) {
+// How many pairs of these moods the search has yet to see.
+spec fn unseen(lefts: [Text], rights: [Text], seen: Set<Pair>) -> Int {
+  claim result >= 0
+
+  last = lefts.last() else return 0
+  unseen(lefts[..lefts.size - 1], rights, seen) + unseen_with(last, rights, seen)
+}
+
+proof fn fewer_unseen_with(
+  name: Text,
+  rights: [Text],
+  before: Set<Pair>,
+  seen: Set<Pair>,
+  found: Pair,
+) {
   require every pair in before { seen.has(pair) }
 
-  claim 0 <= unseen(left, right, seen) <= unseen(left, right, before)
-  claim every pair in seen {
-    if not before.has(pair) and left.moods.has(pair.left) and right.moods.has(pair.right) {
-      unseen(left, right, seen) < unseen(left, right, before)
-    }
+  claim unseen_with(name, rights, seen) <= unseen_with(name, rights, before)
+  claim if seen.has(found)
+      and not before.has(found)
+      and name == found.left
+      and rights.has(found.right) {
+    unseen_with(name, rights, seen) < unseen_with(name, rights, before)
+  }
+
+  if rights.size > 0 {
+    fewer_unseen_with(name, rights[..rights.size - 1], before, seen, found)
+  }
+}
+
+proof fn fewer_unseen(
+  lefts: [Text],
+  rights: [Text],
+  before: Set<Pair>,
+  seen: Set<Pair>,
+  found: Pair,
+) {
+  require every pair in before { seen.has(pair) }
+
+  claim unseen(lefts, rights, seen) <= unseen(lefts, rights, before)
+  claim if seen.has(found)
+      and not before.has(found)
+      and lefts.has(found.left)
+      and rights.has(found.right) {
+    unseen(lefts, rights, seen) < unseen(lefts, rights, before)
+  }
+
+  if lefts.last() is some(last) {
+    fewer_unseen(lefts[..lefts.size - 1], rights, before, seen, found)
+    fewer_unseen_with(last, rights, before, seen, found)
   }
 }
