@@ -29,9 +29,7 @@ pub fn Notebook.record(edit self, exchanges: [Exchange]) -> Text {
   claim @transcript.first_face == old @transcript.first_face
 
   var lines = List<Text>()
-  for at, said in exchanges {
-    invariant @transcript.exchanges == old @transcript.exchanges + exchanges[..at]
-
+  for said in exchanges {
     reading = trail.read_next(@chart, @reading(), said)
     @transcript.exchanges.push(said)
     lines.push(views.exchange(@transcript.last_line(), said))

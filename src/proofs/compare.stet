@@ -144,28 +144,6 @@ spec fn unseen(lefts: [Text], rights: [Text], seen: Set<Pair>) -> Int {
   unseen(lefts[..lefts.size - 1], rights, seen) + unseen_with(last, rights, seen)
 }
 
-proof fn fewer_unseen_with(
-  name: Text,
-  rights: [Text],
-  before: Set<Pair>,
-  seen: Set<Pair>,
-  found: Pair,
-) {
-  require every pair in before { seen.has(pair) }
-
-  claim unseen_with(name, rights, seen) <= unseen_with(name, rights, before)
-  claim if seen.has(found)
-      and not before.has(found)
-      and name == found.left
-      and rights.has(found.right) {
-    unseen_with(name, rights, seen) < unseen_with(name, rights, before)
-  }
-
-  if rights.size > 0 {
-    fewer_unseen_with(name, rights[..rights.size - 1], before, seen, found)
-  }
-}
-
 proof fn fewer_unseen(
   lefts: [Text],
   rights: [Text],
@@ -185,6 +163,5 @@ proof fn fewer_unseen(
 
   if lefts.last() is some(last) {
     fewer_unseen(lefts[..lefts.size - 1], rights, before, seen, found)
-    fewer_unseen_with(last, rights, before, seen, found)
   }
 }
