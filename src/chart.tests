@@ -1,4 +1,5 @@
-import ./samples { chart_of, face_of, stoic }
+import ./factory { MoodCount }
+import ./samples { all_runs, chart_of, face_of, stoic }
 
 test "a chart predicts the face at the end of a run" {
   expect stoic().predict("calm", []) == face_of("---")
@@ -27,4 +28,21 @@ test "routes are shortest, and only go where arrows lead" {
   expect routes.keys() == ["brittle", "calm", "sad", "tense"]
   expect routes.values() == [[], [:good], [:bad], [:good, :bad]]
   expect chart_of(["a --- a a ?", "b --- a a a"]).routes("a").keys() == ["a"]
+}
+
+test "a long way round is never taken for a route" {
+  chart = chart_of(["a --- b c a", "b --- e b b", "c --- d c c", "d --- e d d", "e --- a a a"])
+  expect chart.routes("a").keys() == ["a", "b", "c", "e", "d"]
+  expect chart.routes("a").get("e") == [:good, :good]
+}
+
+test "routes come nearest first, and no short run beats one" (mood_count: MoodCount, seed: Int) {
+  robot = factory.build(mood_count, seed)
+  routes = robot.secret.routes(robot.mood())
+  expect routes.map((_, route) => route.size).is_sorted()
+  for run in all_runs(4) {
+    var moved = copy robot
+    _ = moved.listen(run)
+    expect routes.get(moved.mood()) is some(route) and route.size <= run.size
+  }
 }

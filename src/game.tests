@@ -18,6 +18,9 @@ test "the welcome shows the number of moods and the first face" {
   welcome = Game.new(factory.build(4, 7)).welcome()
   expect welcome.contains("It has 4 moods") and welcome.contains("|  -   ~   -  |")
   expect welcome.ends_with("\n   0        -~-")
+
+  mood_count = each(3..=8)
+  expect Game.new(factory.build(mood_count, 7)).welcome().contains("It has {mood_count} moods")
 }
 
 test "help lists each command" {
