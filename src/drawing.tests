@@ -19,6 +19,7 @@ test "an arrow can be drawn or blanked, but only from a mood that's drawn" {
 
 test "erasing a name blanks the arrows to it" {
   expect changed(["a --- a b b", "b ~~~ a a b"], :erase("b")) == chart_of(["a --- a ? ?"])
+  expect changed(["a --- a A A", "A ~~~ a A a"], :erase("a")) == chart_of(["A ~~~ ? A ?"])
   expect changed(["a --- a typo a"], :erase("typo")) == chart_of(["a --- a ? a"])
   expect changed(["a --- a a a"], :erase("b")) fails NoSuchMood { name: "b" }
 }

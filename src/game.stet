@@ -2,6 +2,7 @@
 part secrecy
 
 import ./command { Command }
+import ./drawing
 import ./hints
 import ./judge { Flaw, are_right, behaves_like, judge, true_face }
 import ./notebook { Notebook }
@@ -59,8 +60,11 @@ pub fn Game.answer(edit self, line: Str) -> Text {
     @notebook.transcript.remarks() == old @notebook.transcript.remarks() + run
   }
 
-  // Only drawing changes the chart.
-  claim asked is some(:draw(_)) or identical(@notebook.chart, old @notebook.chart)
+  // The chart is what the player has drawn.
+  claim match asked {
+    some(:draw(change)) => drawing.is_made(change, old @notebook.chart, @notebook.chart)
+    else => identical(@notebook.chart, old @notebook.chart)
+  }
 
   // There's no way to win but by testing a chart that behaves like the robot.
   claim if @status is :won and old @status is not :won {
