@@ -36,5 +36,7 @@
 - Remarks, tests and hints are unlimited, and a win reports how many were used. `apart` is free, and
   so is a test of a chart that lacks the robot's present face.
 - A hint is about the nearest mood that has a lookalike, and the lookalike that was seen last.
+- The robot's own names for its moods stay secret until a win or `reveal`. A hint points to a line
+  of the transcript instead.
 - The game ends with exit code 0 at a win, `reveal`, `quit` or the end of input, and nothing is
   saved. A bad option or unreadable input gives 2.

@@ -18,7 +18,7 @@ Options is cli.Cli
 const random_seeds = 1_000_000
 
 fn main() -> u8 {
-  // There's one game, so the robot is never swapped for a fresh one.
+  // No second game is started.
   claim Game.new.calls.size <= 1
 
   options = cli.read<Options>("eyebrows") catch e { return cli.report(e) }
