@@ -61,6 +61,18 @@ test "with no seed, games get different robots" with scenarios {
   })
 }
 
+test "two names that would be printed alike aren't taken for one mood" with scenarios {
+  // These are gêné and géné, as a Latin-1 terminal sends them.
+  (first, second) = ([u8('g'), 0xea, 'n', 0xe9], [u8('g'), 0xe9, 'n', 0xe9])
+  input = concat(["mood ", first, " -~-\nmood ", second, " ---\nchart\n"])
+  refusal = "\"g\u{fffd}n\u{fffd}\" can't be a name. Use printable characters, in UTF-8.\n\n"
+  with_tool(() => {
+    welcome = run_command("--seed 7", input: "").stdout
+    expect run_command("--seed 7", input).stdout
+      == "{welcome}{refusal}{refusal}Your chart is empty. Draw a mood with: mood NAME FACE\n\n"
+  })
+}
+
 test "bad options are refused" with scenarios {
   with_tool(() => {
     refused = run_command(each("--moods 2", "--moods 9", "--seed x", "extra"))
