@@ -49,3 +49,45 @@ test "a mood may be named like a remark or a command" {
 }
 
 expect Command.parse(each("quit", "exit")) == :quit
+
+// A player's terminal may send any character, or a byte that isn't UTF-8.
+type Keystroke = character(Char) | byte(u8)
+
+fn Keystroke.bytes(self) -> List<u8> {
+  match self {
+    :character(character) => concat(["{character}"])
+    :byte(byte) => [byte]
+  }
+}
+
+// Each way to write a name in a command, and what that command is.
+fn uses_of(name: Str) -> List<(Text, Command)> {
+  face = face_of("---")
+  [
+    ("mood {name} ---", :draw(:face(name, face))),
+    ("mood {name} --- ? ? ?", :draw(:mood(name, Mood { face }))),
+    ("mood a --- {name} ? ?", :draw(:mood("a", Mood { face, good: name }))),
+    ("mood a --- ? {name} ?", :draw(:mood("a", Mood { face, bad: name }))),
+    ("mood a --- ? ? {name}", :draw(:mood("a", Mood { face, joke: name }))),
+    ("arrow {name} good a", :draw(:arrow(name, :good, "a"))),
+    ("arrow a good {name}", :draw(:arrow("a", :good, name))),
+    ("erase {name}", :draw(:erase(name))),
+    ("apart {name} a", :apart(Pair { left: name, right: "a" })),
+    ("apart a {name}", :apart(Pair { left: "a", right: name })),
+  ]
+}
+
+// A name that was changed on its way in could become another mood's.
+test "a name is kept byte for byte, or refused if it can't be printed" (keys: List<Keystroke>) {
+  for word in keys.flat_map(key => key.bytes()).words() {
+    if word == "?" { continue }
+
+    is_printable = word.utf8() is some(text)
+      and text.chars.all(
+        character => not character.is_unsafe_to_print() and character != '\u{fffd}'
+      )
+    for (line, command) in uses_of(word.utf8_lossy()) {
+      expect (Command.parse(line) catch _ { none }) == if is_printable { command } else { none }
+    }
+  }
+}
