@@ -27,6 +27,8 @@
   the same place. From five moods up, some pair of lookalikes takes at least two remarks to tell
   apart.
 - A mood's name is any one word but `?`, and case matters in it. It doesn't in commands and remarks.
+  A name is refused if it has a control character, a direction mark, U+FFFD or bytes that aren't
+  UTF-8, since it couldn't be told from others when it's printed.
 - An arrow may point to a mood that isn't drawn yet, and counts as blank until it is.
 - Drawing a mood again replaces its face, and replaces its arrows only if new ones are given.
 - A line with a mistake in it does nothing, even if it begins with good remarks.

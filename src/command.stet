@@ -19,7 +19,13 @@ pub type Command =
   | help
   | quit
 
-pub type Mistake = unknown(Text) | usage(Text) | not_a_face(Text) | not_a_remark(Text) | not_a_name
+pub type Mistake =
+  | unknown(Text)
+  | usage(Text)
+  | not_a_face(Text)
+  | not_a_remark(Text)
+  | not_a_name
+  | garbled_name(Text)
 
 pub fn Mistake.message(self) -> Text {
   match self {
@@ -27,7 +33,8 @@ pub fn Mistake.message(self) -> Text {
     :usage(form) => "Write it like this: {form}"
     :not_a_face(word) => "\"{word}\" isn't a face. A face is three of - ^ / \\ ~, such as /^\\."
     :not_a_remark(word) => "\"{word}\" isn't a remark. The remarks are good, bad and joke."
-    :not_a_name => "A mood can be called anything but ?, which stands for a blank arrow."
+    :not_a_name => "A mood can't be called ?, which stands for a blank arrow."
+    :garbled_name(word) => "\"{word}\" can't be a name. Use printable characters, in UTF-8."
   }
 }
 
@@ -42,13 +49,13 @@ pub fn Command.parse(line: Str) -> Command {
     "arrow" => :draw(parse_arrow(words[1..]))
     "erase" => {
       [_, name] = words else fail Mistake.usage("erase NAME")
-      :draw(:erase(name))
+      :draw(:erase(parse_name(name)))
     }
     "chart" => alone(words, :chart)
     "log" => alone(words, :log)
     "apart" => {
       [_, left, right] = words else fail Mistake.usage("apart NAME NAME")
-      :apart(Pair { left, right })
+      :apart(Pair { left: parse_name(left), right: parse_name(right) })
     }
     "hint" => alone(words, :hint)
     "test" => alone(words, :test_chart)
@@ -67,8 +74,8 @@ fn alone(words: [Text], take command: Command) -> Command {
 fn parse_mood(words: [Text]) -> Change {
   if words.first() == "?" { fail Mistake.not_a_name }
   match words {
-    [name, face] => :face(name, parse_face(face))
-    [name, face, good, bad, joke] => :mood(name, Mood {
+    [name, face] => :face(parse_name(name), parse_face(face))
+    [name, face, good, bad, joke] => :mood(parse_name(name), Mood {
       face: parse_face(face),
       good: target(good),
       bad: target(bad),
@@ -81,11 +88,18 @@ fn parse_mood(words: [Text]) -> Change {
 fn parse_arrow(words: [Text]) -> Change {
   [from, word, to] = words else fail Mistake.usage("arrow FROM REMARK TO")
   remark = Remark.parse(word) else fail Mistake.not_a_remark(word)
-  :arrow(from, remark, target(to))
+  :arrow(parse_name(from), remark, target(to))
 }
 
 fn parse_face(word: Str) -> Face { Face.parse(word) else fail Mistake.not_a_face(word) }
 
+// U+FFFD stands in for any invalid byte or control character, so two different words that have it
+// could end up as one name.
+fn parse_name(word: Str) -> Text {
+  if word.contains("\u{fffd}") { fail Mistake.garbled_name(word) }
+  word
+}
+
 fn target(word: Str) -> Text? {
-  if word == "?" { none } else { word }
+  if word == "?" { none } else { parse_name(word) }
 }

@@ -70,8 +70,7 @@ test "a drawing mistake says what's wrong" {
   expect game.answer("mood a :-)")
     == `":-)" isn't a face. A face is three of - ^ / \ ~, such as /^\.`
   expect game.answer("arrow a pun b") == `"pun" isn't a remark. The remarks are good, bad and joke.`
-  expect game.answer("mood ? ---")
-    == "A mood can be called anything but ?, which stands for a blank arrow."
+  expect game.answer("mood ? ---") == "A mood can't be called ?, which stands for a blank arrow."
   expect game.answer("erase") == "Write it like this: erase NAME"
 }
 
