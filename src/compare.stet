@@ -28,6 +28,16 @@ pub spec fn agree(left: Chart, right: Chart, start: Pair, run: [Remark]) -> Bool
   left.face_after(start.left, run) is some(face) and right.face_after(start.right, run) == face
 }
 
+// This is what there is to say about two moods of one chart.
+pub spec fn Comparison.is_true_of(self, chart: Chart, moods: Pair) -> Bool {
+  match self {
+    :same => every run: List<Remark> { agree(chart, chart, moods, run) }
+    :differ(found) => tells_apart(chart, chart, moods, found)
+    :unfinished(found) => not agree(chart, chart, moods, found)
+      and every run: List<Remark> { not tells_apart(chart, chart, moods, run) }
+  }
+}
+
 pub fn compare(left: Chart, right: Chart, start: Pair) -> Comparison {
   require left.moods.has(start.left), right.moods.has(start.right)
 

@@ -2,8 +2,9 @@
 part secrecy
 
 import ./command { Command }
+import ./compare { Comparison }
 import ./drawing
-import ./hints
+import ./hints { Hint }
 import ./judge { Flaw, are_right, behaves_like, judge, true_face }
 import ./notebook { Notebook }
 import ./robot { Robot }
@@ -85,6 +86,22 @@ pub fn Game.answer(edit self, line: Str) -> Text {
     any flaws: List<Flaw> {
       are_right(flaws, @robot, @notebook.chart, @notebook.reading().moods)
         and result == views.flaws(@notebook.chart, flaws)
+    }
+  }
+
+  // Remarks that are suggested to tell two moods apart really do.
+  claim if asked is some(:hint) {
+    any hint: Hint {
+      hint.is_true_of(@robot) and result == views.hint(@robot, hint)
+    }
+  }
+
+  claim if asked is some(:apart(moods))
+      and @notebook.chart.moods.has(moods.left)
+      and @notebook.chart.moods.has(moods.right) {
+    any found: Comparison {
+      found.is_true_of(@notebook.chart, moods)
+        and result == views.comparison(@notebook.chart, moods, found)
     }
   }
 

@@ -10,12 +10,17 @@ pub data Hint {
   run: List<Remark>,
 }
 
+// The directions lead to a mood with a lookalike, and the run tells the two apart.
+pub spec fn Hint.is_true_of(self, robot: Robot) -> Bool {
+  robot.secret.after(robot.mood(), @approach) == @moods.left
+    and robot.secret.face_after(@moods.left, []) == robot.secret.face_after(@moods.right, [])
+    and tells_apart(robot.secret, robot.secret, @moods, @run)
+}
+
 // Picks the nearest mood that has a lookalike. Of its lookalikes, it picks the one that the robot
 // was in most recently, which the player is likeliest to have mistaken for it.
 pub fn suggest(robot: Robot) -> Hint {
-  claim robot.secret.after(robot.mood(), result.approach) == result.moods.left
-  claim robot.secret.face(result.moods.left) == robot.secret.face(result.moods.right)
-  claim tells_apart(robot.secret, robot.secret, result.moods, result.run)
+  claim result.is_true_of(robot)
 
   routes = robot.secret.routes(robot.mood())
   prove every name, _ in robot.secret.moods { routes.has(name) }
