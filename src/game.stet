@@ -79,7 +79,18 @@ pub fn Game.answer(edit self, line: Str) -> Text {
     }
   }
 
-  // A test that's lost reports on the moods that the transcript leaves possible, and on no others.
+  // The player is told of a win, with the game's own counts.
+  claim if asked is some(:test_chart) and @status is :won and old @status is not :won {
+    result == views.victory(@robot, @notebook.chart, @test_count, @hint_count)
+  }
+
+  // A chart that lacks the robot's present face is told just that.
+  claim if asked is some(:test_chart) and not @notebook.chart.has_face(@robot.face()) {
+    result == views.untestable(@robot.face())
+  }
+
+  // Any other test that's lost reports on the moods that the transcript leaves possible, and on no
+  // others.
   claim if asked is some(:test_chart)
       and @status is not :won
       and @notebook.chart.has_face(@robot.face()) {
