@@ -12,7 +12,8 @@ import ./views
 
 pub type Status = playing | won | left
 
-pub type Game {
+// It's unique, since going back to a copy would reset the robot.
+pub unique type Game {
   robot: Robot,
   notebook: Notebook,
   test_count: Size = 0,

@@ -248,13 +248,15 @@ fn due_reply(edit model: Model, move: Move, reply: [Text]) -> List<Text> {
 fn play(mood_count: MoodCount, seed: Int) {
   robot = factory.build(mood_count, seed)
   var model = Model.new(robot), game = Game.new(robot)
-  for move in random_moves(model.secret, seed, 40) + right_moves(model.secret) + [:test_chart] {
+  moves = random_moves(model.secret, seed, 40) + right_moves(model.secret) + [:test_chart]
+  for at, move in moves {
     reply = squeezed(game.answer(move.line()))
     expect reply == due_reply(edit model, move, reply)
     expect game.status == if model.is_won { :won } else { :playing }
     if model.is_won { break }
 
-    var quitter = copy game
+    var quitter = Game.new(robot)
+    for made in moves[..at + 1] { _ = quitter.answer(made.line()) }
     expect squeezed(quitter.answer("reveal")) == confession(model)
   }
 
