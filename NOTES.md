@@ -6,10 +6,21 @@
   mood. A chart wins if one of its moods behaves exactly as the robot does now, so spare moods that
   this one never leads to do no harm. If the transcript leaves several moods of a wrong chart
   possible, each gets its own shortest run.
+- **May a chart hedge?** Since spare moods do no harm, rival guesses that are drawn side by side win
+  in one test if any of them is right, even while the transcript leaves a wrong one possible. The
+  alternative is to require that every mood on the chart behaves like one of the robot's.
 - **Is a chart with blank arrows wrong?** It can't win while a blank can be reached, but a blank
-  predicts nothing. So a run exposes a chart only by making it predict the wrong face.
+  predicts nothing. So a run exposes a chart only by making it predict the wrong face. If blanks cut
+  the present mood off from a wrong arrow, a test says that the chart "predicts nothing wrong" from
+  there, even if `chart` says that it disagrees with the transcript. The alternative is for the test
+  to name those lines too.
 - **Whose lookalike moods are told apart, the robot's or the chart's?** Both: `hint` is for the
   robot's, and `apart` is for two on the chart.
+- **Should `apart` name a blank that can't matter?** If no run tells two moods apart, it gives the
+  nearest blank and says "yet", even if both have reached the same mood by then, as in `apart a a`.
+  The alternative is to pass over such blanks, and to call the two one mood if there are no others.
+- **Is the seed a way to reset the robot?** It's printed as the game starts, so a second run can
+  question the same robot afresh, or `reveal` it. The alternative is to print it when the game ends.
 
 ## Rules that must always hold
 1. My chart wins if it behaves exactly like the robot, whatever I call its moods, and never
@@ -29,6 +40,8 @@
 - A mood's name is any one word but `?`, and case matters in it. It doesn't in commands and remarks.
   A name is refused if it has a control character, a direction mark, U+FFFD or bytes that aren't
   UTF-8, since it couldn't be told from others when it's printed.
+- Only ASCII white space separates words, so a no-break space is part of one.
+- `exit` is another word for `quit`, and `?` for `help`.
 - An arrow may point to a mood that isn't drawn yet, and counts as blank until it is.
 - Drawing a mood again replaces its face, and replaces its arrows only if new ones are given.
 - A line with a mistake in it does nothing, even if it begins with good remarks.
@@ -41,4 +54,5 @@
 - The robot's own names for its moods stay secret until a win or `reveal`. A hint points to a line
   of the transcript instead.
 - The game ends with exit code 0 at a win, `reveal`, `quit` or the end of input, and nothing is
-  saved. A bad option or unreadable input gives 2.
+  saved. A bad option or unreadable input gives 2, output that can't be written 101, and a closed
+  pipe 141.
