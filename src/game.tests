@@ -7,6 +7,8 @@ fn new_game() -> Game {
   Game.new(Robot.of(stoic(), "calm") else panic("the chart is fair"))
 }
 
+fn game_with_seed_7() -> Game { Game.new(factory.build(4, 7)) }
+
 // Types each line, and returns the answer to the last.
 fn Game.play(edit self, lines: [Str]) -> Text {
   var answer = ""
@@ -150,6 +152,48 @@ test "each mood that the robot could be in gets its own run" {
       bad bad
     From b, your chart ends this run on ~~~, and the robot won't:
       bad
+    """
+}
+
+test "a lost test names a line that the chart disagrees with, even behind blanks" {
+  var game = game_with_seed_7()
+  expect game.play(["good bad", "mood dreamy -~- ? dreamy ?", "test"])
+    == "The robot wears --- right now, and no mood on your chart does. Draw one first."
+  expect game.play(["mood flat ---", "test"]) == """
+    Not yet. From flat, your chart predicts nothing wrong, but has no answer for this run:
+      good
+    Your chart disagrees with the transcript at line 2.
+    """
+  expect game.play(["arrow dreamy bad flat", "test"]) == """
+    Not yet. From flat, your chart predicts nothing wrong, but has no answer for this run:
+      good
+    """
+}
+
+test "a test that reports on several moods names the line once" {
+  var game = game_with_seed_7()
+  expect game.play(["bad joke bad", "mood a -~- a a a", "mood b -~- b b b", "chart"]).ends_with(
+    "It disagrees with the transcript at line 1.\nBy your chart, the robot is now a or b."
+  )
+  expect game.answer("test") == """
+    Not yet, whichever of your moods the robot is in.
+    From a, your chart ends this run on -~-, and the robot won't:
+      bad
+    From b, your chart ends this run on -~-, and the robot won't:
+      bad
+    Your chart disagrees with the transcript at line 1.
+    """
+}
+
+test "a lost test names every line that chart does" {
+  var game = game_with_seed_7()
+  expect game.play(["bad joke good", "mood a -~- a a a", "mood f --- f f f", "chart"]).ends_with(
+    "It disagrees with the transcript at lines 1, 2, 3.\nBy your chart, the robot is now f."
+  )
+  expect game.answer("test") == """
+    Not yet. From f, your chart ends this run on ---, and the robot won't:
+      good
+    Your chart disagrees with the transcript at lines 1, 2, 3.
     """
 }
 
