@@ -43,28 +43,31 @@ fn table_of(rows: [Row]) -> List<Text> {
   ["mood face good bad joke"] + rows.map(row => "{row.name} {row.face} {row.arrows.join(" ")}")
 }
 
+// Returns the line that lists the disagreements, if there are any.
+fn disagreements(model: Model, subject: Str) -> List<Text> {
+  var surprises = List<Text>()
+  for line, note in model.notes() {
+    if note.is_unexpected { surprises.push("{line}") }
+  }
+
+  if surprises.is_empty() { return [] }
+  plural = if surprises.size > 1 { "s" } else { "" }
+  ["{subject} disagrees with the transcript at line{plural} {surprises.join(", ")}."]
+}
+
 fn chart_report(model: Model) -> List<Text> {
   rows = model.chart.rows
   if rows.is_empty() {
     return ["Your chart is empty. Draw a mood with: mood NAME FACE"]
   }
 
-  var lines = table_of(rows), undrawn = List<Text>(), surprises = List<Text>()
+  var lines = table_of(rows), undrawn = List<Text>()
   for name in rows.flat_map(row => row.arrows) {
     if name != "?" and model.chart.face(name) is none { undrawn.push_unique(name) }
   }
 
-  for line, note in model.notes() {
-    if note.is_unexpected { surprises.push("{line}") }
-  }
-
   if not undrawn.is_empty() { lines.push("Not drawn yet: {undrawn.join(", ")}.") }
-  if not surprises.is_empty() {
-    plural = if surprises.size > 1 { "s" } else { "" }
-    lines.push("It disagrees with the transcript at line{plural} {surprises.join(", ")}.")
-  }
-
-  lines + [whereabouts(model)]
+  lines + disagreements(model, "It") + [whereabouts(model)]
 }
 
 fn log(model: Model) -> List<Text> {
@@ -195,8 +198,13 @@ fn verdict(edit model: Model, reply: [Text]) -> List<Text> {
 
   model.test_count += 1
   model.is_won = not names_for(model, model.mood()).is_empty()
-  if model.is_won { return victory(model) }
 
+  // Won or lost, a test that counts never keeps quiet about a disagreement.
+  outcome = if model.is_won { victory(model) } else { defeat(model, reply) }
+  outcome + disagreements(model, "Your chart")
+}
+
+fn defeat(model: Model, reply: [Text]) -> List<Text> {
   possible = model.possible()
   if possible is [only] {
     return ["Not yet. {flaw(model, only, run_at(reply, 1))}", reply[1]]
