@@ -9,11 +9,6 @@
 - **May a chart hedge?** Since spare moods do no harm, rival guesses that are drawn side by side win
   in one test if any of them is right, even while the transcript leaves a wrong one possible. The
   alternative is to require that every mood on the chart behaves like one of the robot's.
-- **Is a chart with blank arrows wrong?** It can't win while a blank can be reached, but a blank
-  predicts nothing. So a run exposes a chart only by making it predict the wrong face. If blanks cut
-  the present mood off from a wrong arrow, a test says that the chart "predicts nothing wrong" from
-  there, even if `chart` says that it disagrees with the transcript. The alternative is for the test
-  to name those lines too.
 - **Whose lookalike moods are told apart, the robot's or the chart's?** Both: `hint` is for the
   robot's, and `apart` is for two on the chart.
 - **Should `apart` name a blank that can't matter?** If no run tells two moods apart, it gives the
@@ -32,6 +27,7 @@
 6. Every robot has moods that wear the same face, and any two of its moods can be told apart.
 7. Unless I ask for a test, a hint or the answer, the eyebrows are the only sign of the robot's mood.
 8. A seed that I pass on gives the same robot to anyone, in this version and in later ones.
+9. A test that counts never keeps quiet about a line of the transcript that my chart disagrees with.
 
 ## Other rules
 - A robot with N moods has N / 2 + 1 faces, rounded down. In no mood do all three remarks lead to
@@ -47,6 +43,10 @@
 - A line with a mistake in it does nothing, even if it begins with good remarks.
 - After a blank arrow or an unexpected face, the robot may be in any of the chart's moods that wear
   the face that it showed.
+- A chart can't win while a blank can be reached, but a blank predicts nothing. So a run exposes a
+  chart only by making it predict the wrong face.
+- If a test counts and is lost, its reply ends with one line that names the same disagreements with
+  the transcript as `chart` does, if there are any.
 - A test doesn't show the face that the robot would really wear. The player has to say the run.
 - Remarks, tests and hints are unlimited, and a win reports how many were used. `apart` is free, and
   so is a test of a chart that lacks the robot's present face.

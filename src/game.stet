@@ -97,7 +97,7 @@ pub fn Game.answer(edit self, line: Str) -> Text {
       and @notebook.chart.has_face(@robot.face()) {
     any flaws: List<Flaw> {
       are_right(flaws, @robot, @notebook.chart, @notebook.reading().moods)
-        and result == views.flaws(@notebook.chart, flaws)
+        and result == views.defeat(@notebook.chart, flaws, @notebook.readings)
     }
   }
 
@@ -181,6 +181,6 @@ fn Game.test_chart(edit self) -> Text {
       @status = :won
       views.victory(@robot, @notebook.chart, @test_count, @hint_count)
     }
-    :flawed(flaws) => views.flaws(@notebook.chart, flaws)
+    :flawed(flaws) => views.defeat(@notebook.chart, flaws, @notebook.readings)
   }
 }

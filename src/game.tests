@@ -279,7 +279,12 @@ test "one wrong arrow loses, and the printed run shows a face other than the pri
   verdict = game.play(["arrow my-{source} {remark.name} my-{wrong_target}", "test"])
   expect verdict.starts_with("Not yet")
 
-  [.., prediction, exposing_run] = verdict.lines() else panic("a verdict ends with a run")
+  var lines = verdict.lines()
+  if game.answer("chart").lines().filter_map(line => line.strip_prefix("It disagrees")) is [rest] {
+    expect lines.pop() == "Your chart disagrees{rest}"
+  }
+
+  [.., prediction, exposing_run] = lines else panic("the rest of a verdict ends with a run")
   expect prediction.ends_with("and the robot won't:")
   _ = game.answer(exposing_run)
   expect not prediction.contains("on {game.robot.face()},")

@@ -71,6 +71,20 @@ pub fn read_next(chart: Chart, previous: Reading, said: Exchange) -> Reading {
   if moods.is_empty() { Reading { moods: wearers, is_surprise: true } } else { Reading { moods } }
 }
 
+// Returns the lines of the transcript that the chart disagrees with.
+pub fn surprises(readings: [Reading]) -> List<Int> {
+  claim every line: Int {
+    result.has(line) == (0 <= line < readings.size and readings[line].is_surprise)
+  }
+
+  var lines = List<Int>()
+  for line, reading in readings {
+    if reading.is_surprise { lines.push(line) }
+  }
+
+  lines
+}
+
 // If some walk through the chart explains the whole transcript, then the trail never rules it out,
 // and never says that the chart was surprised.
 pub proof fn keeps_every_explanation(

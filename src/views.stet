@@ -92,18 +92,16 @@ pub fn chart_report(chart: Chart, readings: [Reading]) -> Text {
   missing = drawing.undrawn(chart)
   if not missing.is_empty() { lines.push("Not drawn yet: {missing.join(", ")}.") }
 
-  var surprises = List<Text>()
-  for line, reading in readings {
-    if reading.is_surprise { surprises.push("{line}") }
-  }
-
-  if not surprises.is_empty() {
-    noun = if surprises.size == 1 { "line" } else { "lines" }
-    lines.push("It disagrees with the transcript at {noun} {surprises.join(", ")}.")
-  }
+  surprises = trail.surprises(readings)
+  if not surprises.is_empty() { lines.push(disagreement("It", surprises)) }
 
   lines.push(whereabouts(readings[readings.size - 1]))
   lines.join("\n")
+}
+
+pub fn disagreement(subject: Str, lines: [Int]) -> Text {
+  noun = if lines.size == 1 { "line" } else { "lines" }
+  "{subject} disagrees with the transcript at {noun} {lines.map(line => "{line}").join(", ")}."
 }
 
 fn chart_table(chart: Chart) -> Text {
@@ -129,7 +127,14 @@ pub fn untestable(face: Face) -> Text {
   "The robot wears {face} right now, and no mood on your chart does. Draw one first."
 }
 
-pub fn flaws(chart: Chart, found: [Flaw]) -> Text {
+// Flaws only look ahead from the present, so they can miss a wrong arrow that the transcript shows.
+pub fn defeat(chart: Chart, found: [Flaw], readings: [Reading]) -> Text {
+  report = flaws(chart, found)
+  surprises = trail.surprises(readings)
+  if surprises.is_empty() { report } else { "{report}\n{disagreement("Your chart", surprises)}" }
+}
+
+fn flaws(chart: Chart, found: [Flaw]) -> Text {
   if found is [only] { return "Not yet. {flaw_text(chart, only)}" }
 
   var lines: List<Text> = ["Not yet, whichever of your moods the robot is in."]
