@@ -99,7 +99,7 @@ pub fn chart_report(chart: Chart, readings: [Reading]) -> Text {
   lines.join("\n")
 }
 
-pub fn disagreement(subject: Str, lines: [Int]) -> Text {
+fn disagreement(subject: Str, lines: [Int]) -> Text {
   noun = if lines.size == 1 { "line" } else { "lines" }
   "{subject} disagrees with the transcript at {noun} {lines.map(line => "{line}").join(", ")}."
 }
@@ -129,6 +129,10 @@ pub fn untestable(face: Face) -> Text {
 
 // Flaws only look ahead from the present, so they can miss a wrong arrow that the transcript shows.
 pub fn defeat(chart: Chart, found: [Flaw], readings: [Reading]) -> Text {
+  claim if readings.any(reading => reading.is_surprise) {
+    result.ends_with(disagreement("Your chart", trail.surprises(readings)))
+  }
+
   report = flaws(chart, found)
   surprises = trail.surprises(readings)
   if surprises.is_empty() { report } else { "{report}\n{disagreement("Your chart", surprises)}" }
