@@ -242,6 +242,33 @@ test "two moods on the chart are told apart by the chart alone" {
   expect game.answer(each("apart a e", "apart e a")) == "Your chart has no mood called e."
 }
 
+test "blanks don't count once both moods have been led to the same one" {
+  var game = game_with_seed_7()
+  _ = game.play([`mood a /^\ c c c`, `mood b /^\ c c c`, "mood c ---"])
+  (left, right) = each(("a", "b"), ("a", "a"), ("c", "c"))
+  expect game.answer("apart {left} {right}")
+    == "By your chart, nothing tells {left} from {right}. They're one mood."
+}
+
+test "apart passes over a nearer blank that can't matter, for one that can" {
+  var game = game_with_seed_7()
+  _ = game.play([
+    `mood a /^\ c c d`,
+    `mood b /^\ c c e`,
+    "mood c ---",
+    "mood d ~~~ c ? c",
+    "mood e ~~~ c ? c",
+  ])
+
+  not_yet = "Nothing on your chart tells a from b yet. It has no answer for this run:\n  joke bad"
+  expect game.answer("apart a b") == not_yet
+  expect game.play(["arrow d bad z", "arrow e bad z", "apart a b"]) == not_yet
+  expect game.play(["mood z ^^^", "apart a b"])
+    == "By your chart, nothing tells a from b. They're one mood."
+  expect game.play(["arrow e bad c", "apart a b"])
+    == "By your chart, this run ends on ^^^ from a, but on --- from b:\n  joke bad"
+}
+
 // Types out the robot's secret chart, under other names.
 fn Game.copy_secret(edit self) {
   secret = copy @robot.secret
