@@ -317,6 +317,49 @@ test "one wrong arrow loses, and the printed run shows a face other than the pri
   expect not prediction.contains("on {game.robot.face()},")
 }
 
+test "the robot's own names on an unfinished chart aren't taken for its moods" {
+  var game = game_with_seed_7()
+  expect game.play([
+    "mood earnest -~- earnest peeved earnest",
+    "mood peeved --- gallant gallant woeful",
+    "mood gallant ~~~ woeful peeved ?",
+    "mood woeful -~- peeved earnest earnest",
+    "test",
+  ]) == """
+    Not yet, whichever of your moods the robot is in.
+    From earnest, your chart predicts nothing wrong, but has no answer for this run:
+      bad good joke
+    From woeful, your chart ends this run on ---, and the robot won't:
+      good
+    """
+  expect game.play(["arrow gallant joke peeved", "test"]) == """
+    Not yet, whichever of your moods the robot is in.
+    From earnest, your chart ends this run on ---, and the robot won't:
+      bad good joke
+    From woeful, your chart ends this run on ---, and the robot won't:
+      good
+    """
+  expect game.play(["arrow gallant joke gallant", "test"]) == """
+    You win! Your chart behaves exactly like the robot, which has never felt so
+    understood. It took 0 remarks, 3 tests and 0 hints.
+
+    In its own words, the robot began earnest, and is now earnest:
+
+    mood     face  good     bad      joke
+    earnest  -~-   earnest  peeved   earnest
+    peeved   ---   gallant  gallant  woeful
+    gallant  ~~~   woeful   peeved   gallant
+    woeful   -~-   peeved   earnest  earnest
+
+    What it calls earnest, you call earnest.
+    What it calls peeved, you call peeved.
+    What it calls gallant, you call gallant.
+    What it calls woeful, you call woeful.
+
+    For a more complicated robot, try --moods 5.
+    """
+}
+
 type Move =
   | say(Remark)
   | draw(SmallName, is_sad: Bool)

@@ -24,6 +24,22 @@ pub fn Sheet.after(self, start: Str, run: [Remark]) -> Text {
   if @face(name) is none { "?" } else { name }
 }
 
+// Leads each blank to a new mood with a face of its own. If any way of finishing the chart tells
+// two moods apart, then this one does.
+pub fn Sheet.finished(self) -> Sheet {
+  var rows = copy @rows, added = List<Row>()
+  for edit row in rows {
+    for edit arrow in row.arrows {
+      if @face(arrow) is none {
+        arrow = "new {added.size}"
+        added.push(Row { name: arrow, face: arrow, arrows: [arrow, arrow, arrow] })
+      }
+    }
+  }
+
+  Sheet { rows: rows + added }
+}
+
 pub data Model {
   secret: Sheet,
   moods: List<Text>,  // The robot's mood at each line.

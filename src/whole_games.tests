@@ -5,6 +5,7 @@ import ./game { Game }
 import ./model { Contrast, Model, Row, Sheet, contrast }
 import ./player { Move, random_moves, right_moves }
 import ./remark { Remark }
+import ./samples { all_runs }
 import ./small_talk
 import ./views
 
@@ -96,16 +97,19 @@ fn apart(chart: Sheet, left: Str, right: Str, reply: [Text]) -> List<Text> {
   if chart.face(left) is none { return [no_such_mood(left)] }
   if chart.face(right) is none { return [no_such_mood(right)] }
 
-  found = contrast(chart, left, chart, right)
-  if found == Contrast {} {
-    return ["By your chart, nothing tells {left} from {right}. They're one mood."]
-  }
+  finished = chart.finished()
+  length = contrast(finished, left, finished, right).shortest
+    else return ["By your chart, nothing tells {left} from {right}. They're one mood."]
 
+  found = contrast(chart, left, chart, right)
   if found.shortest == 0 { return ["Their faces already tell {left} from {right}."] }
 
   run = run_at(reply, 1)
   if found.shortest is none {
     expect chart.after(left, run) == "?" or chart.after(right, run) == "?"
+    expect run == all_runs(length)
+      .first_where(other => ending(finished, left, other) != ending(finished, right, other))
+
     opening = "Nothing on your chart tells {left} from {right} yet."
     return ["{opening} It has no answer for this run:", reply[1]]
   }
@@ -274,3 +278,30 @@ fn play(mood_count: MoodCount, seed: Int) {
 test "games at every size agree with the model" { play(each(3..=8), each(0..4)) }
 
 test "any game agrees with the model" (mood_count: MoodCount, seed: Int) { play(mood_count, seed) }
+
+// With few names and faces, runs often lead two moods to the same one. The last name isn't drawn.
+type Name = a | b | c | d | undrawn
+data Sketch { is_sad: Bool, arrows: [Name?; 3] }
+
+test "apart calls two moods one just when no way of finishing the chart tells them apart" (
+  sketches: [Sketch; 4],
+) {
+  var game = Game.new(factory.build(4, 7)), chart = Sheet {}
+  for at, sketch in sketches {
+    row = Row {
+      name: Name.all[at].name,
+      face: if sketch.is_sad { "~~~" } else { "---" },
+      arrows: sketch.arrows.map(arrow => "{arrow?.name else "?"}"),
+    }
+
+    _ = game.answer(Move.mood(row).line())
+    chart.rows.push(row)
+  }
+
+  for left in chart.rows {
+    for right in chart.rows {
+      reply = squeezed(game.answer("apart {left.name} {right.name}"))
+      expect reply == apart(chart, left.name, right.name, reply)
+    }
+  }
+}
