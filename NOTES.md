@@ -11,9 +11,6 @@
   alternative is to require that every mood on the chart behaves like one of the robot's.
 - **Whose lookalike moods are told apart, the robot's or the chart's?** Both: `hint` is for the
   robot's, and `apart` is for two on the chart.
-- **Should `apart` name a blank that can't matter?** If no run tells two moods apart, it gives the
-  nearest blank and says "yet", even if both have reached the same mood by then, as in `apart a a`.
-  The alternative is to pass over such blanks, and to call the two one mood if there are no others.
 - **Is the seed a way to reset the robot?** It's printed as the game starts, so a second run can
   question the same robot afresh, or `reveal` it. The alternative is to print it when the game ends.
 
@@ -28,6 +25,8 @@
 7. Unless I ask for a test, a hint or the answer, the eyebrows are the only sign of the robot's mood.
 8. A seed that I pass on gives the same robot to anyone, in this version and in later ones.
 9. A test that counts never keeps quiet about a line of the transcript that my chart disagrees with.
+10. `apart` calls two moods one if, and only if, no way of finishing my chart could tell them apart,
+    taking an arrow to an undrawn mood as blank.
 
 ## Other rules
 - A robot with N moods has N / 2 + 1 faces, rounded down. In no mood do all three remarks lead to
@@ -50,6 +49,10 @@
 - A test doesn't show the face that the robot would really wear. The player has to say the run.
 - Remarks, tests and hints are unlimited, and a win reports how many were used. `apart` is free, and
   so is a test of a chart that lacks the robot's present face.
+- For `apart`, blanks don't count once a run has led both moods to the same drawn mood. Two blank
+  arrows aren't the same mood, since finishing a chart may add moods to it.
+- `apart` says "yet" only if no run tells the two apart, and gives a shortest run that meets a blank
+  that counts. Ties go to good, then bad, then joke.
 - A hint is about the nearest mood that has a lookalike, and the lookalike that was seen last.
 - The robot's own names for its moods stay secret until a win or `reveal`. A hint points to a line
   of the transcript instead.

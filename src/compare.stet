@@ -9,9 +9,9 @@ import ./chart { Chart }
 import ./remark { Remark }
 
 pub type Comparison =
-  | same                      // Every run ends on the same face.
+  | same                      // No run ends on different faces, or meets a blank that counts.
   | differ(List<Remark>)      // This is a shortest run that ends on different faces.
-  | unfinished(List<Remark>)  // No run ends on different faces, but this one meets a blank arrow.
+  | unfinished(List<Remark>)  // There is no such run. This is a shortest to a blank that counts.
 
 // A mood from each chart.
 pub data Pair { left: Text, right: Text }
@@ -28,16 +28,47 @@ pub spec fn agree(left: Chart, right: Chart, start: Pair, run: [Remark]) -> Bool
   left.face_after(start.left, run) is some(face) and right.face_after(start.right, run) == face
 }
 
+// The run's last remark meets a blank that counts. On one chart, none counts once both moods have
+// been led to the same one. On two charts, a shared name means nothing.
+pub spec fn meets_blank(
+  left: Chart,
+  right: Chart,
+  start: Pair,
+  is_one_chart: Bool,
+  run: [Remark],
+) -> Bool {
+  run.last() is some(remark)
+    and left.after(start.left, run[..run.size - 1]) is some(left_mood)
+    and right.after(start.right, run[..run.size - 1]) is some(right_mood)
+    and not (is_one_chart and left_mood == right_mood)
+    and (left.step(left_mood, remark) is none or right.step(right_mood, remark) is none)
+}
+
 // This is what there is to say about two moods of one chart.
 pub spec fn Comparison.is_true_of(self, chart: Chart, moods: Pair) -> Bool {
   match self {
-    :same => every run: List<Remark> { agree(chart, chart, moods, run) }
+    :same => every run: List<Remark> {
+      not tells_apart(chart, chart, moods, run) and not meets_blank(chart, chart, moods, true, run)
+    }
     :differ(found) => tells_apart(chart, chart, moods, found)
-    :unfinished(found) => not agree(chart, chart, moods, found)
-      and every run: List<Remark> { not tells_apart(chart, chart, moods, run) }
+    :unfinished(found) => meets_blank(chart, chart, moods, true, found)
+      and every run: List<Remark> {
+        not tells_apart(chart, chart, moods, run)
+          and (run.size >= found.size or not meets_blank(chart, chart, moods, true, run))
+      }
   }
 }
 
+// Compares two moods of one chart.
+pub fn compare_within(chart: Chart, moods: Pair) -> Comparison {
+  require chart.moods.has(moods.left), chart.moods.has(moods.right)
+
+  claim result.is_true_of(chart, moods)
+
+  search(chart, chart, moods, is_one_chart: true)
+}
+
+// Compares a mood from each chart. Every blank counts, whatever the moods are called.
 pub fn compare(left: Chart, right: Chart, start: Pair) -> Comparison {
   require left.moods.has(start.left), right.moods.has(start.right)
 
@@ -53,6 +84,32 @@ pub fn compare(left: Chart, right: Chart, start: Pair) -> Comparison {
 
   claim if result is :unfinished(found) {
     left.face_after(start.left, found) is none or right.face_after(start.right, found) is none
+  }
+
+  comparison = search(left, right, start, is_one_chart: false)
+  prove every run: List<Remark> {
+    if comparison is :same { agree(left, right, start, run) }
+  } by {
+    stays_drawn(left, right, start, run)
+  }
+
+  comparison
+}
+
+fn search(left: Chart, right: Chart, start: Pair, is_one_chart: Bool) -> Comparison {
+  require left.moods.has(start.left), right.moods.has(start.right)
+
+  claim terminates
+  claim if result is :differ(found) { tells_apart(left, right, start, found) }
+  claim every run: List<Remark> {
+    if tells_apart(left, right, start, run) { result is :differ(found) and found.size <= run.size }
+  }
+
+  claim if result is :unfinished(found) { meets_blank(left, right, start, is_one_chart, found) }
+  claim every run: List<Remark> {
+    if meets_blank(left, right, start, is_one_chart, run) and result is not :differ(_) {
+      result is :unfinished(found) and found.size <= run.size
+    }
   }
 
   var seen = Set.of([start]), frontier: List<Visit> = [Visit { pair: start, run: [] }]
@@ -71,7 +128,7 @@ pub fn compare(left: Chart, right: Chart, start: Pair) -> Comparison {
     }
 
     invariant every pair in seen {
-      is_settled(left, right, seen, pair, blank is none)
+      is_settled(left, right, seen, pair, is_one_chart, blank is none)
         or any visit in frontier { visit.pair == pair }
     }
 
@@ -80,7 +137,15 @@ pub fn compare(left: Chart, right: Chart, start: Pair) -> Comparison {
       if run.size < length { not tells_apart(left, right, start, run) }
     }
 
-    invariant if blank is some(run) { pair_after(left, right, start, run) is none }
+    invariant if blank is some(found) {
+      meets_blank(left, right, start, is_one_chart, found) and found.size <= length
+    }
+
+    invariant every run: List<Remark> {
+      if run.size <= length and meets_blank(left, right, start, is_one_chart, run) {
+        blank is some(found) and found.size <= run.size
+      }
+    }
 
     if frontier.first_where(visit => not looks_alike(left, right, visit.pair)) is some(visit) {
       return :differ(visit.run)
@@ -89,9 +154,12 @@ pub fn compare(left: Chart, right: Chart, start: Pair) -> Comparison {
     spec before = seen
     prove every pair in before { wears_one_face(left, right, pair) }
     proof none_differ(left, right, start, before, length)
-    blank = blank else find_blank(left, right, frontier)
+    blank = blank else find_blank(left, right, frontier, is_one_chart)
     frontier = advance(left, right, frontier, edit seen)
-    prove every pair in before { is_settled(left, right, seen, pair, blank is none) }
+    prove every pair in before {
+      is_settled(left, right, seen, pair, is_one_chart, blank is none)
+    }
+
     proof covers_one_more(left, right, start, before, seen, length)
     spec newest = frontier.first()?.pair else start
     proof fewer_unseen(lefts, rights, before, seen, newest)
@@ -105,7 +173,7 @@ pub fn compare(left: Chart, right: Chart, start: Pair) -> Comparison {
     spec length += 1
   }
 
-  proof settled_for_good(left, right, start, seen, blank is none)
+  proof settled_for_good(left, right, start, seen, is_one_chart, blank is none)
   if blank is some(run) { :unfinished(run) } else { :same }
 }
 
@@ -116,27 +184,32 @@ fn looks_alike(left: Chart, right: Chart, pair: Pair) -> Bool {
   left.face(pair.left) == right.face(pair.right)
 }
 
+fn is_one_mood(pair: Pair, is_one_chart: Bool) -> Bool { is_one_chart and pair.left == pair.right }
+
 fn next_pair(left: Chart, right: Chart, pair: Pair, remark: Remark) -> Pair? {
   claim result == pair_step(left, right, pair, remark)
 
   Pair { left: try left.next(pair.left, remark), right: try right.next(pair.right, remark) }
 }
 
-// Returns a run that goes one remark past the frontier, and meets a blank arrow there.
-fn find_blank(left: Chart, right: Chart, frontier: [Visit]) -> List<Remark>? {
+// Returns a run that goes one remark past the frontier, and meets a blank that counts there.
+fn find_blank(left: Chart, right: Chart, frontier: [Visit], is_one_chart: Bool) -> List<Remark>? {
   claim if result is some(run) {
     any visit in frontier {
-      any remark: Remark {
+      not is_one_mood(visit.pair, is_one_chart) and any remark: Remark {
         run == visit.run + [remark] and pair_step(left, right, visit.pair, remark) is none
       }
     }
   }
 
   claim if result is none {
-    every visit in frontier { has_no_blank(left, right, visit.pair) }
+    every visit in frontier {
+      is_one_mood(visit.pair, is_one_chart) or has_no_blank(left, right, visit.pair)
+    }
   }
 
   for visit in frontier {
+    if is_one_mood(visit.pair, is_one_chart) { continue }
     for remark in Remark.all {
       if next_pair(left, right, visit.pair, remark) is none { return visit.run + [remark] }
     }

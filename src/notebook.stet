@@ -1,7 +1,7 @@
 // All that the player has: the transcript, their chart, and what the chart makes of each line. A
 // notebook never sees the robot, so its answers can't give a mood away.
 import ./chart { Chart }
-import ./compare { Pair, compare }
+import ./compare { Pair, compare_within }
 import ./drawing { Change }
 import ./face { Face }
 import ./trail { Reading }
@@ -54,5 +54,5 @@ pub fn Notebook.draw(edit self, change: Change) -> Text {
 pub fn Notebook.tell_apart(self, moods: Pair) -> Text {
   if not @chart.moods.has(moods.left) { return views.no_such_mood(moods.left) }
   if not @chart.moods.has(moods.right) { return views.no_such_mood(moods.right) }
-  views.comparison(@chart, moods, compare(@chart, @chart, moods))
+  views.comparison(@chart, moods, compare_within(@chart, moods))
 }

@@ -37,10 +37,17 @@ spec fn stays_within(left: Chart, right: Chart, seen: Set<Pair>, pair: Pair) -> 
 }
 
 // The search is done with this pair.
-spec fn is_settled(left: Chart, right: Chart, seen: Set<Pair>, pair: Pair, is_whole: Bool) -> Bool {
+spec fn is_settled(
+  left: Chart,
+  right: Chart,
+  seen: Set<Pair>,
+  pair: Pair,
+  is_one_chart: Bool,
+  is_whole: Bool,
+) -> Bool {
   wears_one_face(left, right, pair)
     and stays_within(left, right, seen, pair)
-    and (not is_whole or has_no_blank(left, right, pair))
+    and (not is_whole or is_one_mood(pair, is_one_chart) or has_no_blank(left, right, pair))
 }
 
 // Every run up to this length ends in a pair that has been seen, or meets a blank.
@@ -96,35 +103,56 @@ proof fn never_leaves(
   right: Chart,
   start: Pair,
   seen: Set<Pair>,
+  is_one_chart: Bool,
   is_whole: Bool,
   run: [Remark],
 ) {
-  require seen.has(start), every pair in seen { is_settled(left, right, seen, pair, is_whole) }
+  require seen.has(start),
+    every pair in seen { is_settled(left, right, seen, pair, is_one_chart, is_whole) }
 
-  claim if pair_after(left, right, start, run) is some(pair) {
-    seen.has(pair)
-  } else {
-    not is_whole
-  }
-
+  claim if pair_after(left, right, start, run) is some(pair) { seen.has(pair) }
   claim not tells_apart(left, right, start, run)
-  claim if is_whole { agree(left, right, start, run) }
+  claim if is_whole { not meets_blank(left, right, start, is_one_chart, run) }
 
   if run.size > 0 {
-    never_leaves(left, right, start, seen, is_whole, run[..run.size - 1])
+    never_leaves(left, right, start, seen, is_one_chart, is_whole, run[..run.size - 1])
     last_step(left, right, start, run)
   }
 }
 
-proof fn settled_for_good(left: Chart, right: Chart, start: Pair, seen: Set<Pair>, is_whole: Bool) {
-  require seen.has(start), every pair in seen { is_settled(left, right, seen, pair, is_whole) }
+proof fn settled_for_good(
+  left: Chart,
+  right: Chart,
+  start: Pair,
+  seen: Set<Pair>,
+  is_one_chart: Bool,
+  is_whole: Bool,
+) {
+  require seen.has(start),
+    every pair in seen { is_settled(left, right, seen, pair, is_one_chart, is_whole) }
 
   claim every run: List<Remark> { not tells_apart(left, right, start, run) } by {
-    never_leaves(left, right, start, seen, is_whole, run)
+    never_leaves(left, right, start, seen, is_one_chart, is_whole, run)
   }
 
   claim every run: List<Remark> {
-    if is_whole { agree(left, right, start, run) }
+    if is_whole { not meets_blank(left, right, start, is_one_chart, run) }
+  } by {
+    never_leaves(left, right, start, seen, is_one_chart, is_whole, run)
+  }
+}
+
+proof fn stays_drawn(left: Chart, right: Chart, start: Pair, run: List<Remark>) {
+  require left.moods.has(start.left), right.moods.has(start.right)
+  require every other: List<Remark> { not meets_blank(left, right, start, false, other) }
+
+  claim pair_after(left, right, start, run) is some(pair)
+    and left.moods.has(pair.left)
+    and right.moods.has(pair.right)
+
+  if run.size > 0 {
+    stays_drawn(left, right, start, run[..run.size - 1])
+    prove not meets_blank(left, right, start, false, run)
   }
 }
 
