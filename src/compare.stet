@@ -44,6 +44,16 @@ pub spec fn meets_blank(
     and (left.step(left_mood, remark) is none or right.step(right_mood, remark) is none)
 }
 
+// `finished` has the chart's faces and arrows. It may add moods, and fill in any arrow that's blank
+// or leads to an undrawn mood.
+pub spec fn finishes(finished: Chart, chart: Chart) -> Bool {
+  every name, mood in chart.moods {
+    finished.wears(name, mood.face) and every remark: Remark {
+      if chart.step(name, remark) is some(target) { finished.step(name, remark) == target }
+    }
+  }
+}
+
 // This is what there is to say about two moods of one chart.
 pub spec fn Comparison.is_true_of(self, chart: Chart, moods: Pair) -> Bool {
   match self {
@@ -64,6 +74,17 @@ pub fn compare_within(chart: Chart, moods: Pair) -> Comparison {
   require chart.moods.has(moods.left), chart.moods.has(moods.right)
 
   claim result.is_true_of(chart, moods)
+
+  // Moods that are called one stay so, however the player goes on.
+  claim every finished: Chart {
+    every run: List<Remark> {
+      if result is :same and finishes(finished, chart) {
+        not tells_apart(finished, finished, moods, run)
+      }
+    }
+  } by {
+    stays_one_mood(finished, chart, moods, run)
+  }
 
   search(chart, chart, moods, is_one_chart: true)
 }

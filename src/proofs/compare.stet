@@ -156,6 +156,23 @@ proof fn stays_drawn(left: Chart, right: Chart, start: Pair, run: List<Remark>) 
   }
 }
 
+// On the finished chart, a run does what it did before until it has led both moods to the same one.
+proof fn stays_one_mood(finished: Chart, chart: Chart, moods: Pair, run: List<Remark>) {
+  require chart.moods.has(moods.left), chart.moods.has(moods.right)
+  require finishes(finished, chart), Comparison.same.is_true_of(chart, moods)
+
+  claim finished.after(moods.left, run) == finished.after(moods.right, run)
+    or (pair_after(chart, chart, moods, run) is some(pair)
+      and pair_after(finished, finished, moods, run) == pair
+      and chart.moods.has(pair.left)
+      and chart.moods.has(pair.right))
+  claim not tells_apart(finished, finished, moods, run)
+
+  if run.size > 0 { stays_one_mood(finished, chart, moods, run[..run.size - 1]) }
+  prove not meets_blank(chart, chart, moods, true, run)
+    and not tells_apart(chart, chart, moods, run)
+}
+
 spec fn unseen_with(name: Text, rights: [Text], seen: Set<Pair>) -> Int {
   claim result >= 0
 
