@@ -67,6 +67,31 @@ test "a mistake leaves the robot where it was" {
   expect game.robot.path == ["calm"]
 }
 
+test "a comma between remarks needs no space" {
+  var game = game_with_seed_7()
+  expect game.answer("good,bad") == """
+       1  good  -~-  "The lemon tree has made a lemon."
+       2  bad   ---  "The jigsaw is one piece short."
+    """
+  expect game.answer("g,j") == """
+       3  good  ~~~  "The cat came back, and brought a friend."
+       4  joke  ~~~  "What's a robot's favorite snack? Nuts, mostly."
+    """
+  expect game.answer(",good news,,joke") == """
+       5  good  -~-  "The dentist says I'm a joy to work on."
+       6  joke  -~-  "My ladder's a stepladder. I never knew my real one."
+    """
+  expect game.answer(",,") == `I don't follow ",,". Say good, bad or joke, or ask for help.`
+  expect game.answer("good,grief")
+    == `I don't follow "good,grief". Say good, bad or joke, or ask for help.`
+  expect game.answer("mood a,b ---") == "a,b wears ---   good -> ?   bad -> ?   joke -> ?"
+  expect game.answer("chart") == """
+    mood  face  good  bad  joke
+    a,b   ---   ?     ?    ?
+    No mood on your chart wears the robot's present face.
+    """
+}
+
 test "a drawing mistake says what's wrong" {
   var game = new_game()
   expect game.answer("mood a :-)")
