@@ -9,6 +9,42 @@ test "a line with one wrong word says nothing to the robot" {
   expect Command.parse("good bad jest") fails Mistake.unknown("good bad jest")
 }
 
+type Word = good | bad | joke | news | g | bj | grief
+
+const gaps: List<Text> = [" ", ",", ", ", " ,", " , ", ",,"]
+
+test "commas separate remarks as spaces do, and a mistake keeps its commas" (
+  words: List<(Word, u8)>,
+) {
+  // Most long lines are mistakes, so this tries each line on the way to one too.
+  var line: Text = each(",", ", ", ""), spaced = ""
+  for (word, gap) in words {
+    line.add(word.name)
+    spaced.add("{word.name} ")
+    expect_read_like(line, spaced)
+    line.add(gaps[Int(gap) % gaps.size])
+    expect_read_like(line, spaced)
+  }
+}
+
+fn expect_read_like(line: Str, spaced: Str) {
+  if (Command.parse(spaced) catch _ { none }) is some(command) {
+    expect Command.parse(line) == command
+  } else {
+    expect Command.parse(line) fails Mistake.unknown(line.trim())
+  }
+}
+
+test "commas alone are a mistake, and commas don't separate the words of other commands" {
+  line = each(",", ",,", ", ,", "log,", ",test", "apart,a,b")
+  expect Command.parse(line) fails Mistake.unknown(line)
+  expect Command.parse("apart a,b") fails Mistake.usage(_)
+  expect Command.parse("arrow a good, b") fails Mistake.not_a_remark("good,")
+  for (typed, command) in uses_of(each(",", "a,b", "good,bad", "a,")) {
+    expect Command.parse(typed) == command
+  }
+}
+
 test "control characters aren't printed back" {
   expect Command.parse("\u{1b}[2J") fails Mistake.unknown("\u{fffd}[2J")
 }
