@@ -35,7 +35,9 @@
 - A mood's name is any one word but `?`, and case matters in it. It doesn't in commands and remarks.
   A name is refused if it has a control character, a direction mark, U+FFFD or bytes that aren't
   UTF-8, since it couldn't be told from others when it's printed.
-- Only ASCII white space separates words, so a no-break space is part of one.
+- Only ASCII white space separates words, so a no-break space is part of one. In a line of remarks,
+  a comma does too. A line of commas alone is a mistake, and a mistake is quoted with its commas. A
+  mood's name may have commas.
 - `exit` is another word for `quit`, and `?` for `help`.
 - An arrow may point to a mood that isn't drawn yet, and counts as blank until it is.
 - Drawing a mood again replaces its face, and replaces its arrows only if new ones are given.

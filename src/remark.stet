@@ -12,18 +12,19 @@ pub fn Remark.parse(word: Str) -> Remark? {
   Remark.all.first_where(remark => lower == remark.name or lower == "{remark.letter}")
 }
 
-// Reads words such as "good news, joke", "g j" or "gj".
+// Reads words such as "good news, joke", "g,j" or "gj". A comma separates words as a space does.
 pub fn parse_run(words: [Text]) -> List<Remark>? {
   var run = List<Remark>(), may_say_news = false
-  for word in words {
-    bare = word.trim_suffix(",").lower_ascii()
-    if may_say_news and bare == "news" {
+  spaced = words.join(" ").replace(",", " ")
+  for word in spaced.words() {
+    lower = word.lower_ascii()
+    if may_say_news and lower == "news" {
       may_say_news = false
-    } else if Remark.from_name(bare) is some(remark) {
+    } else if Remark.from_name(lower) is some(remark) {
       run.push(remark)
       may_say_news = remark != :joke
     } else {
-      for letter in bare.chars { run.push(try Remark.parse("{letter}")) }
+      for letter in lower.chars { run.push(try Remark.parse("{letter}")) }
       may_say_news = false
     }
   }
