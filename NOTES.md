@@ -1,18 +1,7 @@
 # Notes
 
 ## Open questions about the spec
-- **Where on a chart does a test begin, if the robot is never reset?** It begins at the present,
-  since a run of remarks is only of use if the player can say it next. The player marks no starting
-  mood. A chart wins if one of its moods behaves exactly as the robot does now, so spare moods that
-  this one never leads to do no harm. If the transcript leaves several moods of a wrong chart
-  possible, each gets its own shortest run.
-- **May a chart hedge?** Since spare moods do no harm, rival guesses that are drawn side by side win
-  in one test if any of them is right, even while the transcript leaves a wrong one possible. The
-  alternative is to require that every mood on the chart behaves like one of the robot's.
-- **Whose lookalike moods are told apart, the robot's or the chart's?** Both: `hint` is for the
-  robot's, and `apart` is for two on the chart.
-- **Is the seed a way to reset the robot?** It's printed as the game starts, so a second run can
-  question the same robot afresh, or `reveal` it. The alternative is to print it when the game ends.
+None.
 
 ## Rules that must always hold
 1. My chart wins if it behaves exactly like the robot, whatever I call its moods, and never
@@ -44,6 +33,10 @@
 - A line with a mistake in it does nothing, even if it begins with good remarks.
 - After a blank arrow or an unexpected face, the robot may be in any of the chart's moods that wear
   the face that it showed.
+- A test begins at the present, and the player marks no starting mood. If the transcript leaves
+  several moods of a wrong chart possible, each gets its own shortest run.
+- A chart wins if one of its moods behaves exactly as the robot does now. Spare moods do no harm,
+  and rival guesses that are drawn side by side win if any of them is right.
 - A chart can't win while a blank can be reached, but a blank predicts nothing. So a run exposes a
   chart only by making it predict the wrong face.
 - If a test counts and is lost, its reply ends with one line that names the same disagreements with
@@ -51,6 +44,7 @@
 - A test doesn't show the face that the robot would really wear. The player has to say the run.
 - Remarks, tests and hints are unlimited, and a win reports how many were used. `apart` is free, and
   so is a test of a chart that lacks the robot's present face.
+- `hint` is for the robot's lookalike moods, and `apart` is for two moods on the chart.
 - For `apart`, blanks don't count once a run has led both moods to the same drawn mood. Two blank
   arrows aren't the same mood, since finishing a chart may add moods to it.
 - `apart` says "yet" only if no run tells the two apart, and gives a shortest run that meets a blank
@@ -58,6 +52,8 @@
 - A hint is about the nearest mood that has a lookalike, and the lookalike that was seen last.
 - The robot's own names for its moods stay secret until a win or `reveal`. A hint points to a line
   of the transcript instead.
+- The seed is printed as the game starts, even though a second run can then question the same robot
+  afresh, or `reveal` it.
 - The game ends with exit code 0 at a win, `reveal`, `quit` or the end of input, and nothing is
   saved. A bad option or unreadable input gives 2, output that can't be written 101, and a closed
   pipe 141.
