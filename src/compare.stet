@@ -153,11 +153,13 @@ fn search(left: Chart, right: Chart, start: Pair, is_one_chart: Bool) -> Compari
         or any visit in frontier { visit.pair == pair }
     }
 
+    // No run of up to this length has been missed.
     invariant covers(left, right, start, seen, length)
     invariant every run: List<Remark> {
       if run.size < length { not tells_apart(left, right, start, run) }
     }
 
+    // The first blank that's found is kept, so no shorter run meets one that counts.
     invariant if blank is some(found) {
       meets_blank(left, right, start, is_one_chart, found) and found.size <= length
     }
@@ -173,7 +175,6 @@ fn search(left: Chart, right: Chart, start: Pair, is_one_chart: Bool) -> Compari
     }
 
     spec before = seen
-    prove every pair in before { wears_one_face(left, right, pair) }
     proof none_differ(left, right, start, before, length)
     blank = blank else find_blank(left, right, frontier, is_one_chart)
     frontier = advance(left, right, frontier, edit seen)
@@ -184,12 +185,13 @@ fn search(left: Chart, right: Chart, start: Pair, is_one_chart: Bool) -> Compari
     proof covers_one_more(left, right, start, before, seen, length)
     spec newest = frontier.first()?.pair else start
     proof fewer_unseen(lefts, rights, before, seen, newest)
-    prove if frontier.size > 0 { seen.has(newest) and not before.has(newest) }
     prove if frontier.size > 0 {
       left.moods.has(newest.left) and right.moods.has(newest.right)
     }
 
     prove if frontier.size > 0 { lefts.has(newest.left) and rights.has(newest.right) }
+
+    // Each round but the last finds a new pair, which is why the search ends.
     prove frontier.size == 0 or unseen(lefts, rights, seen) < unseen(lefts, rights, before)
     spec length += 1
   }

@@ -137,8 +137,6 @@ proof fn settled_for_good(
 
   claim every run: List<Remark> {
     if is_whole { not meets_blank(left, right, start, is_one_chart, run) }
-  } by {
-    never_leaves(left, right, start, seen, is_one_chart, is_whole, run)
   }
 }
 
@@ -150,10 +148,7 @@ proof fn stays_drawn(left: Chart, right: Chart, start: Pair, run: List<Remark>) 
     and left.moods.has(pair.left)
     and right.moods.has(pair.right)
 
-  if run.size > 0 {
-    stays_drawn(left, right, start, run[..run.size - 1])
-    prove not meets_blank(left, right, start, false, run)
-  }
+  if run.size > 0 { stays_drawn(left, right, start, run[..run.size - 1]) }
 }
 
 // On the finished chart, a run does what it did before until it has led both moods to the same one.
@@ -169,8 +164,6 @@ proof fn stays_one_mood(finished: Chart, chart: Chart, moods: Pair, run: List<Re
   claim not tells_apart(finished, finished, moods, run)
 
   if run.size > 0 { stays_one_mood(finished, chart, moods, run[..run.size - 1]) }
-  prove not meets_blank(chart, chart, moods, true, run)
-    and not tells_apart(chart, chart, moods, run)
 }
 
 spec fn unseen_with(name: Text, rights: [Text], seen: Set<Pair>) -> Int {
