@@ -16,6 +16,10 @@ None.
 9. A test that counts never keeps quiet about a line of the transcript that my chart disagrees with.
 10. `apart` calls two moods one if, and only if, no way of finishing my chart could tell them apart,
     taking an arrow to an undrawn mood as blank.
+11. Whatever the game says follows from my marks really does, and it reports a clash if, and only if,
+    there's no explanation.
+12. What it deduces comes only from my transcript, chart and marks, and never from the robot's secret.
+13. Marks never decide whether a chart wins, or which run exposes it.
 
 ## Other rules
 - A robot with N moods has N / 2 + 1 faces, rounded down. In no mood do all three remarks lead to
@@ -33,7 +37,7 @@ None.
 - A line with a mistake in it does nothing, even if it begins with good remarks.
 - After a blank arrow or an unexpected face, the robot may be in any of the chart's moods that wear
   the face that it showed.
-- A test begins at the present, and the player marks no starting mood. If the transcript leaves
+- A test begins at the present, and marks don't choose its starting mood. If the transcript leaves
   several moods of a wrong chart possible, each gets its own shortest run.
 - A chart wins if one of its moods behaves exactly as the robot does now. Spare moods do no harm,
   and rival guesses that are drawn side by side win if any of them is right.
@@ -42,14 +46,28 @@ None.
 - If a test counts and is lost, its reply ends with one line that names the same disagreements with
   the transcript as `chart` does, if there are any.
 - A test doesn't show the face that the robot would really wear. The player has to say the run.
-- Remarks, tests and hints are unlimited, and a win reports how many were used. `apart` is free, and
-  so is a test of a chart that lacks the robot's present face.
+- Remarks, tests and hints are unlimited, and a win reports how many were used. `apart`, `mark`,
+  `deduce` and `fill` are free, and so is a test of a chart that lacks the robot's present face.
 - `hint` is for the robot's lookalike moods, and `apart` is for two moods on the chart.
 - For `apart`, blanks don't count once a run has led both moods to the same drawn mood. Two blank
   arrows aren't the same mood, since finishing a chart may add moods to it.
 - `apart` says "yet" only if no run tells the two apart, and gives a shortest run that meets a blank
   that counts. Ties go to good, then bad, then joke.
 - A hint is about the nearest mood that has a lookalike, and the lookalike that was seen last.
+- In `mark`, the last word is always the name, even if it's a number or `all`. Before it comes `all`
+  by itself, in either case, or lines, which are digits only. A number of any length is a line, and
+  zeros in front of it don't matter. Replies list lines in order, once each.
+- A mark is refused for the first of these: a wrong form, a name that can't be printed, an undrawn
+  mood, and then the first line typed that doesn't exist yet or, when marking, wears another face.
+- Erasing a mood, or changing its face, rubs out its marks, and adds a line saying how many, if any.
+  Drawing it again with the same face keeps them.
+- `deduce` and `fill` go in the chart's order, and good, bad, joke within a mood. An arrow to an
+  undrawn mood is blank to them, so `fill` may replace it.
+- Only the line that starts a clash warns of it, as the last line of its reply. One that swaps a
+  clash for another doesn't.
+- A clash is reported at the first line where the transcript and marks up to it have no explanation.
+  Its list has marks in line order, then arrows in the chart's order, and none can be left out. It
+  needn't be the shortest such list.
 - The robot's own names for its moods stay secret until a win or `reveal`. A hint points to a line
   of the transcript instead.
 - The seed is printed as the game starts, even though a second run can then question the same robot
