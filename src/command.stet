@@ -4,6 +4,7 @@ import ./chart { Mood }
 import ./compare { Pair }
 import ./drawing { Change }
 import ./face { Face }
+import ./marks { Lines }
 import ./remark { Remark, parse_run }
 
 pub type Command =
@@ -12,6 +13,8 @@ pub type Command =
   | draw(Change)
   | chart
   | log
+  | mark(Lines, name: Text)
+  | unmark(Lines)
   | apart(Pair)
   | hint
   | test_chart
@@ -53,6 +56,7 @@ pub fn Command.parse(line: Str) -> Command {
     }
     "chart" => alone(words, :chart)
     "log" => alone(words, :log)
+    "mark" => parse_mark(words[1..])
     "apart" => {
       [_, left, right] = words else fail Mistake.usage("apart NAME NAME")
       :apart(Pair { left: parse_name(left), right: parse_name(right) })
@@ -89,6 +93,23 @@ fn parse_arrow(words: [Text]) -> Change {
   [from, word, to] = words else fail Mistake.usage("arrow FROM REMARK TO")
   remark = Remark.parse(word) else fail Mistake.not_a_remark(word)
   :arrow(parse_name(from), remark, target(to))
+}
+
+const mark_usage = "mark LINE... NAME, or mark all NAME"
+
+fn parse_mark(words: [Text]) -> Command {
+  if words.size < 2 { fail Mistake.usage(mark_usage) }
+  lines = parse_lines(words[..words.size - 1]) else fail Mistake.usage(mark_usage)
+  if target(words[words.size - 1]) is some(name) { :mark(lines, name) } else { :unmark(lines) }
+}
+
+// A number that's too large to hold is still a line, and one that no transcript has reached.
+fn parse_lines(words: [Text]) -> Lines? {
+  if words is [word] and word.lower_ascii() == "all" { return :all }
+
+  var lines = List<Size>()
+  for word in words { lines.push(try word.parse_size_clamped()) }
+  :listed(lines)
 }
 
 fn parse_face(word: Str) -> Face { Face.parse(word) else fail Mistake.not_a_face(word) }

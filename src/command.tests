@@ -70,6 +70,36 @@ test "drawing mistakes" {
 expect Command.parse("apart a b") == :apart(Pair { left: "a", right: "b" })
 expect Command.parse("apart a") fails Mistake.usage("apart NAME NAME")
 
+test "the last word of a mark is its name, and the rest are its lines" {
+  expect Command.parse("mark 5 3 5 calm") == :mark(:listed([5, 3, 5]), "calm")
+  expect Command.parse("mark 3 5") == :mark(:listed([3]), "5")
+  expect Command.parse("MARK ALL All") == :mark(:all, "All")
+  expect Command.parse("mark 000000000000000000000000007 ?") == :unmark(:listed([7]))
+  expect Command.parse("mark all ?") == :unmark(:all)
+}
+
+test "a mark's lines are digits only, or all by itself" {
+  rest = each(
+    "",
+    "calm",
+    "3",
+    "all",
+    "?",
+    "one calm",
+    "all 1 calm",
+    "1 all calm",
+    "all all calm",
+    "+1 calm",
+    "-0 calm",
+    "1,2 calm",
+    "1_0 calm",
+    "1.0 ?",
+    "\u{663} calm",
+    "x \u{fffd}",
+  )
+  expect Command.parse("mark {rest}") fails Mistake.usage("mark LINE... NAME, or mark all NAME")
+}
+
 test "case matters in names, and not in commands or remarks" {
   expect Command.parse("MOOD Calm --- Glum ? calm")
     == :draw(:mood("Calm", Mood { face: face_of("---"), good: "Glum", joke: "calm" }))
@@ -108,6 +138,8 @@ fn uses_of(name: Str) -> List<(Text, Command)> {
     ("arrow {name} good a", :draw(:arrow(name, :good, "a"))),
     ("arrow a good {name}", :draw(:arrow("a", :good, name))),
     ("erase {name}", :draw(:erase(name))),
+    ("mark 1 {name}", :mark(:listed([1]), name)),
+    ("mark all {name}", :mark(:all, name)),
     ("apart {name} a", :apart(Pair { left: name, right: "a" })),
     ("apart a {name}", :apart(Pair { left: "a", right: name })),
   ]

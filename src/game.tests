@@ -34,6 +34,7 @@ test "help lists each command" {
     "arrow",
     "erase",
     "chart",
+    "mark",
     "apart",
     "hint",
     "test",

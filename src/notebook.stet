@@ -1,9 +1,10 @@
-// All that the player has: the transcript, their chart, and what the chart makes of each line. A
-// notebook never sees the robot, so its answers can't give a mood away.
+// All that the player has: the transcript, their chart and marks, and what those make of each line.
+// A notebook never sees the robot, so its answers can't give a mood away.
 import ./chart { Chart }
 import ./compare { Pair, compare_within }
 import ./drawing { Change }
 import ./face { Face }
+import ./marks { Lines, Marks, place, rub_out, rub_out_stale }
 import ./trail { Reading }
 import ./transcript { Exchange, Transcript }
 import ./views
@@ -12,6 +13,7 @@ pub type Notebook {
   pub readonly transcript: Transcript,
   pub readonly chart: Chart = Chart {},
   pub readonly readings: List<Reading>,  // One for each line, redone when the chart changes.
+  pub readonly marks: Marks = Map(),
 }
   claim trail.is_trail(@chart, @transcript, @readings)
 
@@ -44,10 +46,23 @@ pub fn Notebook.record(edit self, exchanges: [Exchange]) -> Text {
 pub fn Notebook.draw(edit self, change: Change) -> Text {
   drawing.apply(edit @chart, change) catch missing { return views.no_such_mood(missing.name) }
   @readings = trail.follow(@chart, @transcript)
-  match change {
+  stale_count = rub_out_stale(edit @marks, @chart, @transcript)
+  reply = match change {
     :mood(name, _) | :face(name, _) | :arrow(name, _, _) => views.drawn(@chart, name)
     :erase(name) => "Erased {name}."
   }
+
+  if stale_count == 0 { reply } else { "{reply}\n{views.rubbed_out(stale_count)}" }
+}
+
+pub fn Notebook.mark(edit self, lines: Lines, name: Str) -> Text {
+  marked = place(edit @marks, @chart, @transcript, lines, name) catch e { return views.refusal(e) }
+  views.marked(name, marked)
+}
+
+pub fn Notebook.unmark(edit self, lines: Lines) -> Text {
+  count = rub_out(edit @marks, @transcript, lines) catch e { return views.refusal(e) }
+  views.rubbed_out(count)
 }
 
 // This only reads the player's own chart, so it doesn't count as a hint.

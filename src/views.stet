@@ -7,6 +7,7 @@ import ./face { Face }
 import ./factory { max_moods }
 import ./hints { Hint, last_line_in }
 import ./judge { Flaw }
+import ./marks { Marks, Refusal }
 import ./remark { Remark, spell }
 import ./robot { Robot }
 import ./small_talk
@@ -42,6 +43,10 @@ pub const help = """
     erase calm             rub out a mood, and the arrows to it
     chart                  show your chart
 
+  Guessing
+    mark 3 5 calm          guess the robot's mood at some lines (? to rub out)
+    mark all calm          mark every unmarked line that wears that mood's face
+
   Solving
     apart calm glum        get remarks that tell two moods on your chart apart
     hint                   get remarks that tell the robot's lookalikes apart
@@ -68,11 +73,18 @@ pub fn whereabouts(reading: Reading) -> Text {
   "By your chart, the robot is now {reading.moods.join(" or ")}."
 }
 
-pub fn log(transcript: Transcript, readings: [Reading]) -> Text {
+pub fn log(transcript: Transcript, readings: [Reading], marks: Marks) -> Text {
   var rows: List<List<Text>> = [["line", "said", "face", "on your chart"]]
   rows.push(["0", "", "{transcript.first_face}", margin_note(readings[0])])
   for at, said in transcript.exchanges {
     rows.push(["{at + 1}", said.remark.name, "{said.face}", margin_note(readings[at + 1])])
+  }
+
+  if not marks.is_empty() {
+    rows[0].push("by your marks")
+    for line in 0..readings.size {
+      rows[line + 1].push(if marks.get(line) is some(name) { "{name} (marked)" } else { "?" })
+    }
   }
 
   unicode.format_table(rows, [:right]).trim_end()
@@ -100,8 +112,12 @@ pub fn chart_report(chart: Chart, readings: [Reading]) -> Text {
 }
 
 fn disagreement(subject: Str, lines: [Int]) -> Text {
+  "{subject} disagrees with the transcript at {line_list(lines)}."
+}
+
+fn line_list(lines: [Int]) -> Text {
   noun = if lines.size == 1 { "line" } else { "lines" }
-  "{subject} disagrees with the transcript at {noun} {lines.map(line => "{line}").join(", ")}."
+  "{noun} {lines.map(line => "{line}").join(", ")}"
 }
 
 fn chart_table(chart: Chart) -> Text {
@@ -121,6 +137,21 @@ pub fn drawn(chart: Chart, name: Str) -> Text {
   mood = chart.moods.get(name) else panic("the mood has just been drawn")
   arrows = Remark.all.map(remark => "{remark.name} -> {mood.arrow(remark) else "?"}")
   "{name} wears {mood.face}   {arrows.join("   ")}"
+}
+
+pub fn marked(name: Str, lines: [Size]) -> Text {
+  "Marked {name} at {line_list(lines.map(line => Int(line)))}."
+}
+
+pub fn rubbed_out(count: Int) -> Text { "Rubbed out {count.with_noun("mark", "marks")}." }
+
+pub fn refusal(reason: Refusal) -> Text {
+  match reason {
+    :no_such_mood(name) => no_such_mood(name)
+    :no_such_line(last_line) => "The transcript ends at line {last_line}."
+    :other_face(line, seen, name, face) => "Line {line} wears {seen}, but {name} wears {face}."
+    :none_unmarked(face) => "No unmarked line wears {face}."
+  }
 }
 
 pub fn untestable(face: Face) -> Text {

@@ -1,0 +1,75 @@
+// Games with marks, against the robot with 4 moods and seed 7.
+import ./factory
+import ./game { Game }
+
+fn game_after(lines: [Str]) -> Game {
+  var game = Game.new(factory.build(4, 7))
+  for line in lines { _ = game.answer(line) }
+  game
+}
+
+test "a mark is refused for its first fault, and nothing changes" {
+  var game = game_after(["gbj", "mood calm -~-", "mood 2 ---"])
+  expect game.answer(each("mark calm", "mark one calm", "mark all 1 calm"))
+    == "Write it like this: mark LINE... NAME, or mark all NAME"
+  expect game.answer("mark 9 glum") == "Your chart has no mood called glum."
+  expect game.answer("mark 0 4 calm") == "The transcript ends at line 3."
+  expect game.answer("mark 4 2 calm") == "The transcript ends at line 3."
+  expect game.answer("mark 18446744073709551616 calm") == "The transcript ends at line 3."
+  expect game.answer("mark 0 2 calm") == "Line 2 wears ---, but calm wears -~-."
+  expect game.answer("mark 2 4 calm") == "Line 2 wears ---, but calm wears -~-."
+  expect game.answer("mark 0 ?") == "Rubbed out 0 marks."
+  expect game.answer("log") == """
+    line  said  face  on your chart
+       0        -~-   calm
+       1  good  -~-   calm
+       2  bad   ---   2
+       3  joke  -~-   calm
+    """
+  expect game.answer("mark 2 2") == "Marked 2 at line 2."
+  expect game.answer("mark all 2") == "No unmarked line wears ---."
+  expect game.answer("mark 2 4 ?") == "The transcript ends at line 3."
+  expect game.answer("log") == """
+    line  said  face  on your chart  by your marks
+       0        -~-   calm           ?
+       1  good  -~-   calm           ?
+       2  bad   ---   2              2 (marked)
+       3  joke  -~-   calm           ?
+    """
+}
+
+test "listed lines have their marks replaced, and all keeps those that are there" {
+  var game = game_after(["gbj", "mood calm -~-", "mood sly -~-"])
+  expect game.answer("mark 3 1 3 calm") == "Marked calm at lines 1, 3."
+  expect game.answer("mark 3 sly") == "Marked sly at line 3."
+  expect game.answer("mark all calm") == "Marked calm at line 0."
+  expect game.answer("erase sly") == "Erased sly.\nRubbed out 1 mark."
+  expect game.answer("mark 1 1 2 3 ?") == "Rubbed out 1 mark."
+  expect game.answer("mark all ?") == "Rubbed out 1 mark."
+}
+
+test "a mood loses its marks when it's erased or its face changes" {
+  var game = game_after(["gbjg", "mood calm -~- calm flat ?", "mood flat ---", "mark 0 1 calm"])
+  expect game.answer("mark all flat") == "Marked flat at lines 2, 4."
+  expect game.answer(each("mood flat ---", "mood flat --- ? ? ?"))
+    == "flat wears ---   good -> ?   bad -> ?   joke -> ?"
+  expect game.answer(each("mood calm ~~~", "mood calm ~~~ calm flat ?"))
+    == "calm wears ~~~   good -> calm   bad -> flat   joke -> ?\nRubbed out 2 marks."
+  expect game.answer("log") == """
+    line  said  face  on your chart  by your marks
+       0        -~-   ?              ?
+       1  good  -~-   ?              ?
+       2  bad   ---   flat           flat (marked)
+       3  joke  -~-   ?              ?
+       4  good  ---   flat           flat (marked)
+    """
+  expect game.answer("erase flat") == "Erased flat.\nRubbed out 2 marks."
+  expect game.answer("log") == """
+    line  said  face  on your chart
+       0        -~-   ?
+       1  good  -~-   ?
+       2  bad   ---   ?
+       3  joke  -~-   ?
+       4  good  ---   ?
+    """
+}
