@@ -140,7 +140,7 @@ fn Game.obey(edit self, command: Command) -> Text {
     :tell(run) => @notebook.record(@robot.listen(run))
     :draw(change) => @notebook.draw(change)
     :chart => views.chart_report(@notebook.chart, @notebook.readings)
-    :log => views.log(@notebook.transcript, @notebook.readings, @notebook.marks)
+    :log => @notebook.log()
     :mark(lines, name) => @notebook.mark(lines, name)
     :unmark(lines) => @notebook.unmark(lines)
     :apart(moods) => @notebook.tell_apart(moods)

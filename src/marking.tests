@@ -73,3 +73,46 @@ test "a mood loses its marks when it's erased or its face changes" {
        4  good  ---   ?
     """
 }
+
+test "a later mark settles an earlier line" {
+  var game = game_after(["jgbjgbjbggbjbb", "mood flat ---", "mood wavy ~~~", "mark 5 13 flat"])
+  expect game.answer("mark 14 wavy") == "Marked wavy at line 14."
+  expect game.answer("log") == """
+    line  said  face  on your chart  by your marks
+       0        -~-   ?              ?
+       1  joke  -~-   ?              ?
+       2  good  -~-   ?              ?
+       3  bad   ---   flat           ?
+       4  joke  -~-   ?              ?
+       5  good  ---   flat           flat (marked)
+       6  bad   ~~~   wavy           wavy
+       7  joke  ~~~   wavy           ?
+       8  bad   ---   flat           ?
+       9  good  ~~~   wavy           ?
+      10  good  -~-   ?              ?
+      11  bad   -~-   ?              ?
+      12  joke  -~-   ?              ?
+      13  bad   ---   flat           flat (marked)
+      14  bad   ~~~   wavy           wavy (marked)
+    """
+}
+
+test "the log follows arrows from a mark, until there's a clash" {
+  var game = game_after(["gbj", "mood calm -~- calm flat ?", "mood flat ---", "mark 1 3 calm"])
+  expect game.answer("log") == """
+    line  said  face  on your chart  by your marks
+       0        -~-   calm           ?
+       1  good  -~-   calm           calm (marked)
+       2  bad   ---   flat           flat
+       3  joke  -~-   calm           calm (marked)
+    """
+  _ = game.answer("good")
+  expect game.answer("log") == """
+    line  said  face  on your chart      by your marks
+       0        -~-   calm               ?
+       1  good  -~-   calm               calm (marked)
+       2  bad   ---   flat               ?
+       3  joke  -~-   calm               calm (marked)
+       4  good  ---   flat (unexpected)  ?
+    """
+}

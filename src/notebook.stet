@@ -2,8 +2,10 @@
 // A notebook never sees the robot, so its answers can't give a mood away.
 import ./chart { Chart }
 import ./compare { Pair, compare_within }
+import ./deduction
 import ./drawing { Change }
 import ./face { Face }
+import ./groups { Groups }
 import ./marks { Lines, Marks, place, rub_out, rub_out_stale }
 import ./trail { Reading }
 import ./transcript { Exchange, Transcript }
@@ -14,12 +16,18 @@ pub type Notebook {
   pub readonly chart: Chart = Chart {},
   pub readonly readings: List<Reading>,  // One for each line, redone when the chart changes.
   pub readonly marks: Marks = Map(),
+  // What follows from the marks, redone when they or the chart change.
+  pub readonly groups: Groups,
 }
   claim trail.is_trail(@chart, @transcript, @readings)
 
 pub fn Notebook.new(first_face: Face) -> Notebook {
   transcript = Transcript { first_face }
-  Notebook { transcript, readings: trail.follow(Chart {}, transcript) }
+  Notebook {
+    transcript,
+    readings: trail.follow(Chart {}, transcript),
+    groups: deduction.follow(Chart {}, transcript, Map()),
+  }
 }
 
 // The chart's reading of the last line.
@@ -37,6 +45,7 @@ pub fn Notebook.record(edit self, exchanges: [Exchange]) -> Text {
     lines.push(views.exchange(@transcript.last_line(), said))
     if reading.is_surprise { lines.push(views.surprise) }
     @readings.push(reading)
+    @groups.add_line(said)
   }
 
   if not @chart.moods.is_empty() { lines.push(views.whereabouts(@reading())) }
@@ -47,6 +56,7 @@ pub fn Notebook.draw(edit self, change: Change) -> Text {
   drawing.apply(edit @chart, change) catch missing { return views.no_such_mood(missing.name) }
   @readings = trail.follow(@chart, @transcript)
   stale_count = rub_out_stale(edit @marks, @chart, @transcript)
+  @groups = deduction.follow(@chart, @transcript, @marks)
   reply = match change {
     :mood(name, _) | :face(name, _) | :arrow(name, _, _) => views.drawn(@chart, name)
     :erase(name) => "Erased {name}."
@@ -57,12 +67,19 @@ pub fn Notebook.draw(edit self, change: Change) -> Text {
 
 pub fn Notebook.mark(edit self, lines: Lines, name: Str) -> Text {
   marked = place(edit @marks, @chart, @transcript, lines, name) catch e { return views.refusal(e) }
+  @groups = deduction.follow(@chart, @transcript, @marks)
   views.marked(name, marked)
 }
 
 pub fn Notebook.unmark(edit self, lines: Lines) -> Text {
   count = rub_out(edit @marks, @transcript, lines) catch e { return views.refusal(e) }
+  @groups = deduction.follow(@chart, @transcript, @marks)
   views.rubbed_out(count)
+}
+
+pub fn Notebook.log(self) -> Text {
+  deduced = List.filled_by(@readings.size, line => deduction.mood_at(@groups, @chart, line))
+  views.log(@transcript, @readings, @marks, deduced)
 }
 
 // This only reads the player's own chart, so it doesn't count as a hint.

@@ -73,7 +73,8 @@ pub fn whereabouts(reading: Reading) -> Text {
   "By your chart, the robot is now {reading.moods.join(" or ")}."
 }
 
-pub fn log(transcript: Transcript, readings: [Reading], marks: Marks) -> Text {
+// `deduced` has the mood that follows from the marks, for each line.
+pub fn log(transcript: Transcript, readings: [Reading], marks: Marks, deduced: [Text?]) -> Text {
   var rows: List<List<Text>> = [["line", "said", "face", "on your chart"]]
   rows.push(["0", "", "{transcript.first_face}", margin_note(readings[0])])
   for at, said in transcript.exchanges {
@@ -82,8 +83,9 @@ pub fn log(transcript: Transcript, readings: [Reading], marks: Marks) -> Text {
 
   if not marks.is_empty() {
     rows[0].push("by your marks")
-    for line in 0..readings.size {
-      rows[line + 1].push(if marks.get(line) is some(name) { "{name} (marked)" } else { "?" })
+    for line, mood in deduced {
+      note = if marks.get(line) is some(name) { "{name} (marked)" } else { mood else "?" }
+      rows[line + 1].push(note)
     }
   }
 

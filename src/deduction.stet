@@ -1,0 +1,44 @@
+// Finds what follows from the player's marks. It never sees the robot, so it gives nothing away.
+import ./chart { Chart }
+import ./groups { Groups, Guess }
+import ./marks { Marks }
+import ./remark { Remark }
+import ./transcript { Transcript }
+
+pub fn follow(chart: Chart, transcript: Transcript, marks: Marks) -> Groups {
+  follow_to(chart, transcript, marks, transcript.last_line())
+}
+
+// Takes in the whole chart, and the transcript and marks up to this line.
+pub fn follow_to(chart: Chart, transcript: Transcript, marks: Marks, last_line: Size) -> Groups {
+  var groups = Groups.new(chart, transcript, last_line)
+  groups.assume(guesses(chart, marks, last_line))
+  groups
+}
+
+// Returns the marks up to this line in line order, and then the arrows in the chart's order.
+pub fn guesses(chart: Chart, marks: Marks, last_line: Size) -> List<Guess> {
+  var found = List<Guess>()
+  for line in 0..last_line + 1 {
+    name = marks.get(line) else continue
+    found.push(:mark(line, chart.moods.position(name) else panic("a marked mood is drawn")))
+  }
+
+  for from in 0..chart.moods.size {
+    for remark in Remark.all {
+      if next_row(chart, from, remark) is some(to) { found.push(:arrow(from, remark, to)) }
+    }
+  }
+
+  found
+}
+
+fn next_row(chart: Chart, from: Size, remark: Remark) -> Size? {
+  try chart.moods.position(try chart.moods.value_at(from).arrow(remark))
+}
+
+// Returns the mood that follows for this line. None does during a clash.
+pub fn mood_at(groups: Groups, chart: Chart, line: Size) -> Text? {
+  if groups.is_clash { return none }
+  chart.moods.key_at(try groups.row_at(line))
+}
