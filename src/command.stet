@@ -15,6 +15,7 @@ pub type Command =
   | log
   | mark(Lines, name: Text)
   | unmark(Lines)
+  | deduce
   | apart(Pair)
   | hint
   | test_chart
@@ -57,6 +58,7 @@ pub fn Command.parse(line: Str) -> Command {
     "chart" => alone(words, :chart)
     "log" => alone(words, :log)
     "mark" => parse_mark(words[1..])
+    "deduce" => alone(words, :deduce)
     "apart" => {
       [_, left, right] = words else fail Mistake.usage("apart NAME NAME")
       :apart(Pair { left: parse_name(left), right: parse_name(right) })

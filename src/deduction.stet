@@ -1,6 +1,6 @@
 // Finds what follows from the player's marks. It never sees the robot, so it gives nothing away.
 import ./chart { Chart }
-import ./groups { Groups, Guess }
+import ./groups { Groups, Guess, Target }
 import ./marks { Marks }
 import ./remark { Remark }
 import ./transcript { Transcript }
@@ -41,4 +41,21 @@ fn next_row(chart: Chart, from: Size, remark: Remark) -> Size? {
 pub fn mood_at(groups: Groups, chart: Chart, line: Size) -> Text? {
   if groups.is_clash { return none }
   chart.moods.key_at(try groups.row_at(line))
+}
+
+// What follows for a blank arrow, from the mood in this row.
+pub data Finding { from: Size, remark: Remark, target: Target }
+
+// Returns the findings in the chart's order. There mustn't be a clash.
+pub fn findings(groups: Groups, chart: Chart) -> List<Finding> {
+  var found = List<Finding>()
+  for from in 0..chart.moods.size {
+    for remark in Remark.all {
+      if next_row(chart, from, remark) is none and groups.target(from, remark) is some(target) {
+        found.push(Finding { from, remark, target })
+      }
+    }
+  }
+
+  found
 }

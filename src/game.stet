@@ -143,6 +143,7 @@ fn Game.obey(edit self, command: Command) -> Text {
     :log => @notebook.log()
     :mark(lines, name) => @notebook.mark(lines, name)
     :unmark(lines) => @notebook.unmark(lines)
+    :deduce => @notebook.deduce()
     :apart(moods) => @notebook.tell_apart(moods)
     :hint => {
       @hint_count += 1

@@ -35,6 +35,7 @@ test "help lists each command" {
     "erase",
     "chart",
     "mark",
+    "deduce",
     "apart",
     "hint",
     "test",

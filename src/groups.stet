@@ -61,6 +61,15 @@ pub fn Groups.row_at(self, line: Size) -> Size? {
   if leader < @mood_count { leader } else { none }
 }
 
+// What's known of the mood that an arrow leads to.
+pub type Target = mood(row: Size) | face(Face)
+
+// Returns none if the arrow could lead anywhere.
+pub fn Groups.target(self, from: Size, remark: Remark) -> Target? {
+  leader = @leader(try @places[from].arrows[Int(remark)])
+  if leader < @mood_count { :mood(leader) } else { :face(@places[leader].face) }
+}
+
 fn Groups.leader(self, place: Size) -> Size {
   var at = place
   while @places[at].parent is some(parent) { at = parent }

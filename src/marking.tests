@@ -19,6 +19,7 @@ test "a mark is refused for its first fault, and nothing changes" {
   expect game.answer("mark 0 2 calm") == "Line 2 wears ---, but calm wears -~-."
   expect game.answer("mark 2 4 calm") == "Line 2 wears ---, but calm wears -~-."
   expect game.answer("mark 0 ?") == "Rubbed out 0 marks."
+  expect game.answer("deduce now") == "Write it like this: deduce"
   expect game.answer("log") == """
     line  said  face  on your chart
        0        -~-   calm
@@ -114,5 +115,82 @@ test "the log follows arrows from a mark, until there's a clash" {
        2  bad   ---   flat               ?
        3  joke  -~-   calm               calm (marked)
        4  good  ---   flat (unexpected)  ?
+    """
+}
+
+test "deduce lists each blank arrow whose target follows, or else its face" {
+  var game = game_after(["gbjgbjbg", "mood calm -~-", "mood flat ---", "mood wavy ~~~"])
+  expect game.answer("deduce") == "No arrow follows from your marks."
+  expect game.answer("mark all flat") == "Marked flat at lines 2, 4, 7."
+  expect game.answer("mark 6 5 6 wavy") == "Marked wavy at lines 5, 6."
+  expect game.answer("mark 0 calm") == "Marked calm at line 0."
+  expect game.answer("deduce") == """
+    By your marks:
+      calm good -> a mood that wears -~-
+      flat good -> a mood that wears ~~~
+      flat bad -> wavy
+      flat joke -> a mood that wears -~-
+      wavy bad -> flat
+      wavy joke -> wavy
+    """
+  expect game.answer("log") == """
+    line  said  face  on your chart  by your marks
+       0        -~-   calm           calm (marked)
+       1  good  -~-   calm           ?
+       2  bad   ---   flat           flat (marked)
+       3  joke  -~-   calm           ?
+       4  good  ---   flat           flat (marked)
+       5  bad   ~~~   wavy           wavy (marked)
+       6  joke  ~~~   wavy           wavy (marked)
+       7  bad   ---   flat           flat (marked)
+       8  good  ~~~   wavy           ?
+    """
+}
+
+test "a clash leaves out the marks that have no part in it, and ends when one is replaced" {
+  var game = game_after(["gbjg", "mood calm -~-", "mark all calm"])
+  expect game.answer("deduce") == """
+    By line 4, these can't all be right:
+      line 0 is calm
+      line 3 is calm
+    """
+  expect game.answer("log") == """
+    line  said  face  on your chart  by your marks
+       0        -~-   calm           calm (marked)
+       1  good  -~-   calm           calm (marked)
+       2  bad   ---   ?              ?
+       3  joke  -~-   calm           calm (marked)
+       4  good  ---   ?              ?
+    """
+  _ = game.answer("mood sly -~-")
+  expect game.answer("mark 3 sly") == "Marked sly at line 3."
+  expect game.answer("deduce") == """
+    By your marks:
+      calm good -> calm
+      calm bad -> a mood that wears ---
+      sly good -> a mood that wears ---
+    """
+}
+
+test "moods with different names are different, even if they look alike" {
+  var game = game_after([
+    "jgbjgbjbggbjbb", "mood flat ---", "mood wavy ~~~", "mark 5 13 flat", "mark 14 wavy",
+    "mood curly ~~~", "mark 6 curly",
+  ])
+  expect game.answer("deduce") == """
+    By line 14, these can't all be right:
+      line 5 is flat
+      line 6 is curly
+      line 13 is flat
+      line 14 is wavy
+    """
+}
+
+test "a clash is reported at its first line, with the arrows that have a part in it" {
+  var game = game_after(["gbj", "mood calm -~- ? flat ?", "mark 1 calm", "mood flat ~~~"])
+  expect game.answer("deduce") == """
+    By line 2, these can't all be right:
+      line 1 is calm
+      calm bad -> flat
     """
 }

@@ -1,6 +1,7 @@
 // All that the player has: the transcript, their chart and marks, and what those make of each line.
 // A notebook never sees the robot, so its answers can't give a mood away.
 import ./chart { Chart }
+import ./clash
 import ./compare { Pair, compare_within }
 import ./deduction
 import ./drawing { Change }
@@ -75,6 +76,14 @@ pub fn Notebook.unmark(edit self, lines: Lines) -> Text {
   count = rub_out(edit @marks, @transcript, lines) catch e { return views.refusal(e) }
   @groups = deduction.follow(@chart, @transcript, @marks)
   views.rubbed_out(count)
+}
+
+pub fn Notebook.deduce(self) -> Text {
+  if @groups.is_clash {
+    return views.clash(@chart, clash.find(@chart, @transcript, @marks))
+  }
+
+  views.findings(@chart, deduction.findings(@groups, @chart))
 }
 
 pub fn Notebook.log(self) -> Text {

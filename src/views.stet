@@ -1,7 +1,9 @@
 // Everything that the game prints, apart from short replies. Each text ends without a line break.
 import unicode
 import ./chart { Chart }
+import ./clash { Clash }
 import ./compare { Comparison, Pair, compare }
+import ./deduction { Finding }
 import ./drawing
 import ./face { Face }
 import ./factory { max_moods }
@@ -46,6 +48,7 @@ pub const help = """
   Guessing
     mark 3 5 calm          guess the robot's mood at some lines (? to rub out)
     mark all calm          mark every unmarked line that wears that mood's face
+    deduce                 show what follows from your marks, or how they clash
 
   Solving
     apart calm glum        get remarks that tell two moods on your chart apart
@@ -154,6 +157,40 @@ pub fn refusal(reason: Refusal) -> Text {
     :other_face(line, seen, name, face) => "Line {line} wears {seen}, but {name} wears {face}."
     :none_unmarked(face) => "No unmarked line wears {face}."
   }
+}
+
+pub const nothing_follows = "No arrow follows from your marks."
+
+pub fn findings(chart: Chart, found: [Finding]) -> Text {
+  if found.is_empty() { return nothing_follows }
+
+  var lines: List<Text> = ["By your marks:"]
+  for finding in found {
+    target: Text = match finding.target {
+      :mood(row) => chart.moods.key_at(row)
+      :face(face) => "a mood that wears {face}"
+    }
+
+    lines.push(listed_arrow(chart, finding.from, finding.remark, target))
+  }
+
+  lines.join("\n")
+}
+
+pub fn clash(chart: Chart, found: Clash) -> Text {
+  var lines: List<Text> = ["By line {found.line}, these can't all be right:"]
+  for guess in found.guesses {
+    lines.push(match guess {
+      :mark(line, row) => "  line {line} is {chart.moods.key_at(row)}"
+      :arrow(from, remark, to) => listed_arrow(chart, from, remark, chart.moods.key_at(to))
+    })
+  }
+
+  lines.join("\n")
+}
+
+fn listed_arrow(chart: Chart, from: Size, remark: Remark, target: Str) -> Text {
+  "  {chart.moods.key_at(from)} {remark.name} -> {target}"
 }
 
 pub fn untestable(face: Face) -> Text {
