@@ -2,6 +2,8 @@
 import ./factory
 import ./game { Game }
 
+const warning = "Your marks now clash. Type deduce to see how."
+
 fn game_after(lines: [Str]) -> Game {
   var game = Game.new(factory.build(4, 7))
   for line in lines { _ = game.answer(line) }
@@ -148,7 +150,8 @@ test "deduce lists each blank arrow whose target follows, or else its face" {
 }
 
 test "a clash leaves out the marks that have no part in it, and ends when one is replaced" {
-  var game = game_after(["gbjg", "mood calm -~-", "mark all calm"])
+  var game = game_after(["gbjg", "mood calm -~-"])
+  expect game.answer("mark all calm") == "Marked calm at lines 0, 1, 3.\n{warning}"
   expect game.answer("deduce") == """
     By line 4, these can't all be right:
       line 0 is calm
@@ -193,4 +196,47 @@ test "a clash is reported at its first line, with the arrows that have a part in
       line 1 is calm
       calm bad -> flat
     """
+}
+
+test "a drawing or a remark that starts a clash takes effect, and warns of it just once" {
+  var game = game_after(["gbj", "mood calm -~- ? flat ?", "mark 1 calm"])
+  expect game.answer("mood flat ~~~")
+    == "flat wears ~~~   good -> ?   bad -> ?   joke -> ?\n{warning}"
+  expect game.answer("mood flat ---") == "flat wears ---   good -> ?   bad -> ?   joke -> ?"
+  expect game.answer("arrow calm good calm")
+    == "calm wears -~-   good -> calm   bad -> flat   joke -> ?"
+  expect game.answer("mark 3 calm") == "Marked calm at line 3."
+  expect game.answer("good") == """
+       4  good  ---  "Tomorrow's meeting is canceled."
+                Your chart didn't expect that face.
+    By your chart, the robot is now flat.
+    {warning}
+    """
+  expect game.answer("deduce") == """
+    By line 4, these can't all be right:
+      line 3 is calm
+      calm good -> calm
+    """
+  expect game.answer("bad") == """
+       5  bad   ~~~  "I replied to all."
+    No mood on your chart wears the robot's present face.
+    """
+}
+
+test "a new face that rubs out marks and starts a clash ends with the warning" {
+  var game =
+    game_after(["gb", "mood calm -~- ? flat ?", "mood flat ---", "mark 1 calm", "mark 2 flat"])
+  expect game.answer("mood flat ~~~")
+    == "flat wears ~~~   good -> ?   bad -> ?   joke -> ?\nRubbed out 1 mark.\n{warning}"
+}
+
+test "marks that clash don't change a test, or stop a right chart from winning" {
+  lines = ["gbjg", "mood a -~- a p a", "mood p --- g g w", "mood g ~~~ w p ?", "mood w -~- p a a"]
+  var game = game_after(lines), unmarked = game_after(lines)
+  expect game.answer("mark all a") == "Marked a at lines 0, 1, 3.\n{warning}"
+  for line in ["test", "chart", "arrow g joke g", "test"] {
+    expect game.answer(line) == unmarked.answer(line)
+  }
+
+  expect game.status == :won
 }

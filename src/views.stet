@@ -177,6 +177,10 @@ pub fn findings(chart: Chart, found: [Finding]) -> Text {
   lines.join("\n")
 }
 
+pub fn with_clash_warning(reply: Str) -> Text {
+  "{reply}\nYour marks now clash. Type deduce to see how."
+}
+
 pub fn clash(chart: Chart, found: Clash) -> Text {
   var lines: List<Text> = ["By line {found.line}, these can't all be right:"]
   for guess in found.guesses {
