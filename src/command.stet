@@ -16,6 +16,7 @@ pub type Command =
   | mark(Lines, name: Text)
   | unmark(Lines)
   | deduce
+  | fill
   | apart(Pair)
   | hint
   | test_chart
@@ -59,6 +60,7 @@ pub fn Command.parse(line: Str) -> Command {
     "log" => alone(words, :log)
     "mark" => parse_mark(words[1..])
     "deduce" => alone(words, :deduce)
+    "fill" => alone(words, :fill)
     "apart" => {
       [_, left, right] = words else fail Mistake.usage("apart NAME NAME")
       :apart(Pair { left: parse_name(left), right: parse_name(right) })

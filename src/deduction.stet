@@ -59,3 +59,17 @@ pub fn findings(groups: Groups, chart: Chart) -> List<Finding> {
 
   found
 }
+
+// Draws each blank arrow whose target follows, and returns the rows that changed, in order.
+pub fn fill(edit chart: Chart, groups: Groups) -> List<Size> {
+  var changed = List<Size>()
+  for finding in findings(groups, chart) {
+    :mood(row) = finding.target else continue
+    name: Text = chart.moods.key_at(row)
+    chart.moods.value_at(finding.from).set_arrow(finding.remark, name)
+    changed.push(finding.from)
+  }
+
+  changed.dedup()
+  changed
+}

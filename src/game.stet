@@ -62,9 +62,10 @@ pub fn Game.answer(edit self, line: Str) -> Text {
     @notebook.transcript.remarks() == old @notebook.transcript.remarks() + run
   }
 
-  // The chart is what the player has drawn.
+  // The chart is what the player has drawn, or has asked to have filled in.
   claim match asked {
     some(:draw(change)) => drawing.is_made(change, old @notebook.chart, @notebook.chart)
+    some(:fill) => compare.finishes(@notebook.chart, old @notebook.chart)
     else => identical(@notebook.chart, old @notebook.chart)
   }
 
@@ -146,6 +147,7 @@ fn Game.obey(edit self, command: Command) -> Text {
     :mark(lines, name) => @notebook.mark(lines, name)
     :unmark(lines) => @notebook.unmark(lines)
     :deduce => @notebook.deduce()
+    :fill => @notebook.fill()
     :apart(moods) => @notebook.tell_apart(moods)
     :hint => {
       @hint_count += 1

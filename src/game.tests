@@ -36,6 +36,7 @@ test "help lists each command" {
     "chart",
     "mark",
     "deduce",
+    "fill",
     "apart",
     "hint",
     "test",

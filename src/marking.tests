@@ -22,6 +22,7 @@ test "a mark is refused for its first fault, and nothing changes" {
   expect game.answer("mark 2 4 calm") == "Line 2 wears ---, but calm wears -~-."
   expect game.answer("mark 0 ?") == "Rubbed out 0 marks."
   expect game.answer("deduce now") == "Write it like this: deduce"
+  expect game.answer("fill in") == "Write it like this: fill"
   expect game.answer("log") == """
     line  said  face  on your chart
        0        -~-   calm
@@ -120,7 +121,7 @@ test "the log follows arrows from a mark, until there's a clash" {
     """
 }
 
-test "deduce lists each blank arrow whose target follows, or else its face" {
+test "deduce lists the targets and faces that follow, and fill draws the targets for good" {
   var game = game_after(["gbjgbjbg", "mood calm -~-", "mood flat ---", "mood wavy ~~~"])
   expect game.answer("deduce") == "No arrow follows from your marks."
   expect game.answer("mark all flat") == "Marked flat at lines 2, 4, 7."
@@ -147,12 +148,25 @@ test "deduce lists each blank arrow whose target follows, or else its face" {
        7  bad   ---   flat           flat (marked)
        8  good  ~~~   wavy           ?
     """
+  expect game.answer("fill") == """
+    flat wears ---   good -> ?   bad -> wavy   joke -> ?
+    wavy wears ~~~   good -> ?   bad -> flat   joke -> wavy
+    """
+  expect game.answer("fill") == "No arrow follows from your marks."
+  expect game.answer("mark all ?") == "Rubbed out 6 marks."
+  expect game.answer("chart") == """
+    mood  face  good  bad   joke
+    calm  -~-   ?     ?     ?
+    flat  ---   ?     wavy  ?
+    wavy  ~~~   ?     flat  wavy
+    By your chart, the robot is now wavy.
+    """
 }
 
 test "a clash leaves out the marks that have no part in it, and ends when one is replaced" {
   var game = game_after(["gbjg", "mood calm -~-"])
   expect game.answer("mark all calm") == "Marked calm at lines 0, 1, 3.\n{warning}"
-  expect game.answer("deduce") == """
+  expect game.answer(each("deduce", "fill")) == """
     By line 4, these can't all be right:
       line 0 is calm
       line 3 is calm
@@ -238,5 +252,31 @@ test "marks that clash don't change a test, or stop a right chart from winning" 
     expect game.answer(line) == unmarked.answer(line)
   }
 
+  expect game.status == :won
+}
+
+test "fill replaces an arrow to an undrawn mood" {
+  var game = game_after(["gbjg", "mood calm -~- ghost ? ?", "mood flat ---"])
+  expect game.answer("mark 0 1 calm") == "Marked calm at lines 0, 1."
+  expect game.answer("mark all flat") == "Marked flat at lines 2, 4."
+  expect game.answer("fill") == "calm wears -~-   good -> calm   bad -> flat   joke -> ?"
+}
+
+test "a game is won by marking every line and filling in the chart" {
+  var game = game_after([
+    "jgbjgbjbggbjbbgjbgbggg", "mood calm -~-", "mood flat ---", "mood wavy ~~~", "mood sly -~-",
+  ])
+  expect game.answer("mark all flat") == "Marked flat at lines 3, 5, 8, 13, 17, 19, 22."
+  expect game.answer("mark all wavy") == "Marked wavy at lines 6, 7, 9, 14, 18, 20."
+  expect game.answer("mark 4 10 15 21 sly") == "Marked sly at lines 4, 10, 15, 21."
+  expect game.answer("mark all calm") == "Marked calm at lines 0, 1, 2, 11, 12, 16."
+  expect game.answer("deduce").starts_with("By your marks:")
+  expect game.answer("fill") == """
+    calm wears -~-   good -> calm   bad -> flat   joke -> calm
+    flat wears ---   good -> wavy   bad -> wavy   joke -> sly
+    wavy wears ~~~   good -> sly   bad -> flat   joke -> wavy
+    sly wears -~-   good -> flat   bad -> calm   joke -> calm
+    """
+  expect game.answer("test").contains("It took 22 remarks, 1 test and 0 hints.")
   expect game.status == :won
 }

@@ -86,6 +86,15 @@ pub fn Notebook.deduce(self) -> Text {
   views.findings(@chart, deduction.findings(@groups, @chart))
 }
 
+pub fn Notebook.fill(edit self) -> Text {
+  if @groups.is_clash { return @deduce() }
+
+  changed = deduction.fill(edit @chart, @groups)
+  @readings = trail.follow(@chart, @transcript)
+  @groups = deduction.follow(@chart, @transcript, @marks)
+  views.filled(@chart, changed)
+}
+
 pub fn Notebook.log(self) -> Text {
   deduced = List.filled_by(@readings.size, line => deduction.mood_at(@groups, @chart, line))
   views.log(@transcript, @readings, @marks, deduced)

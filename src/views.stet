@@ -49,6 +49,7 @@ pub const help = """
     mark 3 5 calm          guess the robot's mood at some lines (? to rub out)
     mark all calm          mark every unmarked line that wears that mood's face
     deduce                 show what follows from your marks, or how they clash
+    fill                   draw each blank arrow that follows from your marks
 
   Solving
     apart calm glum        get remarks that tell two moods on your chart apart
@@ -159,7 +160,7 @@ pub fn refusal(reason: Refusal) -> Text {
   }
 }
 
-pub const nothing_follows = "No arrow follows from your marks."
+const nothing_follows = "No arrow follows from your marks."
 
 pub fn findings(chart: Chart, found: [Finding]) -> Text {
   if found.is_empty() { return nothing_follows }
@@ -175,6 +176,11 @@ pub fn findings(chart: Chart, found: [Finding]) -> Text {
   }
 
   lines.join("\n")
+}
+
+pub fn filled(chart: Chart, rows: [Size]) -> Text {
+  if rows.is_empty() { return nothing_follows }
+  rows.map(row => drawn(chart, chart.moods.key_at(row))).join("\n")
 }
 
 pub fn with_clash_warning(reply: Str) -> Text {
