@@ -45,6 +45,7 @@ pub data Model {
   moods: List<Text>,  // The robot's mood at each line.
   remarks: List<Remark> = [],
   chart: Sheet = Sheet {},
+  marks: Map<Int, Text> = Map(),
   test_count: Int = 0,
   hint_count: Int = 0,
   is_won: Bool = false,
@@ -163,4 +164,95 @@ pub fn Model.distance_to_twins(self) -> Int {
   }
 
   distance
+}
+
+// The mood at each line. One that's added to the chart is named for the first line that it's at.
+pub type Walk = List<Text>
+
+fn added_at(line: Int) -> Text { "added at {line}" }
+
+// Returns the walks that give the transcript up to this line, and obey the marks and the arrows.
+pub fn Model.walks_to(self, last_line: Int) -> List<Walk> {
+  var walks: List<Walk> = [[]]
+  for line in 0..=last_line {
+    wearers = @chart.wearing(@face_at(line))
+    var longer = List<Walk>()
+    for walk in walks {
+      var choices = wearers + [added_at(line)]
+      for earlier, mood in walk {
+        if @face_at(earlier) == @face_at(line) { choices.push_unique(mood) }
+      }
+
+      due = if line == 0 { none } else { @arrow_in(walk, walk[line - 1], @remarks[line - 1]) }
+      for mood in choices {
+        if (due is none or due == mood) and (not @marks.has(line) or @marks[line] == mood) {
+          longer.push(walk + [mood])
+        }
+      }
+    }
+
+    walks = longer
+  }
+
+  walks
+}
+
+pub fn Model.walks(self) -> List<Walk> { @walks_to(@remarks.size) }
+
+// Returns none for an arrow that's blank and that the walk doesn't take, so it could lead anywhere.
+fn Model.arrow_in(self, walk: [Text], from: Str, remark: Remark) -> Text? {
+  if @chart.after(from, [remark]) != "?" { return @chart.after(from, [remark]) }
+  for line in 1..walk.size {
+    if walk[line - 1] == from and @remarks[line - 1] == remark { return walk[line] }
+  }
+
+  none
+}
+
+fn in_all(answers: [Text?]) -> Text? {
+  first = try answers.first()
+  if answers.all(answer => answer == first) { first } else { none }
+}
+
+fn Model.if_drawn(self, mood: Text?) -> Text? {
+  if @chart.face(try mood) is none { none } else { mood }
+}
+
+pub fn Model.mood_in_all(self, walks: [Walk], line: Int) -> Text? {
+  in_all(walks.map(walk => @if_drawn(walk[line])))
+}
+
+pub fn Model.target_in_all(self, walks: [Walk], from: Str, remark: Remark) -> Text? {
+  in_all(walks.map(walk => @if_drawn(@arrow_in(walk, from, remark))))
+}
+
+pub fn Model.face_in_all(self, walks: [Walk], from: Str, remark: Remark) -> Text? {
+  in_all(walks.map(walk => @face_at(try walk.find(try @arrow_in(walk, from, remark)))))
+}
+
+// Returns each mark, and then each arrow that isn't blank, as a clash would list it.
+pub fn Model.guesses(self) -> List<Text> {
+  var lines = @marks.keys().sorted().map(line => "line {line} is {@marks[line]}")
+  for row in @chart.rows {
+    for remark in Remark.all {
+      to = @chart.after(row.name, [remark])
+      if to != "?" { lines.push("{row.name} {remark.name} -> {to}") }
+    }
+  }
+
+  lines
+}
+
+// Whether these guesses clash by this line, with every other mark and arrow rubbed out.
+pub fn Model.clashes_with_only(self, guesses: [Text], last_line: Int) -> Bool {
+  var model = copy self
+  model.marks.retain((line, name) => guesses.has("line {line} is {name}"))
+  for edit row in model.chart.rows {
+    for remark in Remark.all {
+      guess = "{row.name} {remark.name} -> {row.arrows[Int(remark)]}"
+      if not guesses.has(guess) { row.arrows[Int(remark)] = "?" }
+    }
+  }
+
+  model.walks_to(last_line).is_empty()
 }

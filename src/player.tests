@@ -1,6 +1,6 @@
 // A player who types at random, but who draws enough of the robot's own chart to come close.
 import random
-import ./model { Row, Sheet }
+import ./model { Model, Row, Sheet }
 import ./remark { Remark }
 
 pub type Move =
@@ -11,6 +11,9 @@ pub type Move =
   | erase(Text)
   | chart
   | log
+  | mark(lines: List<Int>?, name: Text)  // With no lines, it says all.
+  | deduce
+  | fill
   | help
   | blank
   | mistake(Text)
@@ -27,6 +30,10 @@ pub fn Move.line(self) -> Text {
     :erase(name) => "erase {name}"
     :chart => "chart"
     :log => "log"
+    :mark(none, name) => "mark all {name}"
+    :mark(some(lines), name) => "mark {lines.map(line => "{line}").join(" ")} {name}"
+    :deduce => "deduce"
+    :fill => "fill"
     :help => "help"
     :blank => " "
     :mistake(line) => line
@@ -89,6 +96,40 @@ pub fn random_moves(secret: Sheet, seed: Int, count: Size) -> List<Move> {
       18 | 19 => :test_chart
       else => :mistake(pick(edit rng, mistakes))
     })
+  }
+
+  moves
+}
+
+// A player who guesses at a transcript that's short enough to list all of its explanations. Each
+// face has two names, so that most marks are allowed, and many are wrong.
+pub fn guessing_moves(robot: Model, seed: Int, count: Size) -> List<Move> {
+  var rng = random.new(seed), heard = copy robot
+  faces = Set.of(robot.secret.rows.map(row => row.face)).keys()
+  names = faces.flat_map(face => ["a{face}", "b{face}"])
+  var moves = names.map(name => Move.face(name, name[1..]))
+  for _ in 0..count {
+    name = pick(edit rng, names)
+    line = rng.below(heard.moods.size)
+    fitting_name = pick(edit rng, ["a", "b"]) + heard.face_at(line)
+    move: Move = match rng.below(28) {
+      0..=5 if heard.remarks.size < 7 => :say([pick(edit rng, [Remark.good, :good, :bad, :joke])])
+      0..=10 => :mark([line], fitting_name)
+      11 => :mark(none, pick(edit rng, names + ["?"]))
+      12 => :mark([rng.below(9), line, rng.below(9)], pick(edit rng, [fitting_name, "?"]))
+      13 | 14 => :mark([line], "?")
+      15..=17 => :arrow(name, pick(edit rng, Remark.all), pick(edit rng, names + ["?", "ghost"]))
+      18 => :face(name, pick(edit rng, faces + [name[1..]]))
+      19 => if rng.below(2) == 0 { :erase(name) } else { :face(name, name[1..]) }
+      20 | 21 => :log
+      22..=24 => :deduce
+      25 => :fill
+      26 => :chart
+      else => :test_chart
+    }
+
+    if move is :say([remark]) { heard.hear(remark) }
+    moves.push(move)
   }
 
   moves

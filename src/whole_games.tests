@@ -3,7 +3,7 @@ import ./command { Command }
 import ./factory { MoodCount }
 import ./game { Game }
 import ./model { Contrast, Model, Row, Sheet, contrast }
-import ./player { Move, random_moves, right_moves }
+import ./player { Move, guessing_moves, random_moves, right_moves }
 import ./remark { Remark }
 import ./samples { all_runs }
 import ./small_talk
@@ -80,7 +80,93 @@ fn log(model: Model) -> List<Text> {
     lines.push("{line}{said} {model.face_at(line)} {moods}{warning}")
   }
 
+  if model.marks.is_empty() { return lines }
+  walks = model.walks()
+  lines[0].add(" by your marks")
+  for line in 0..model.moods.size {
+    marked = model.marks.get(line).map(name => "{name} (marked)")
+    lines[line + 1].add(" {marked else model.mood_in_all(walks, line) else "?"}")
+  }
+
   lines
+}
+
+fn rubbed_out(count: Int) -> Text {
+  "Rubbed out {count} mark{if count == 1 { "" } else { "s" }}."
+}
+
+fn mark(edit model: Model, typed: List<Int>?, name: Str) -> Text {
+  face = model.chart.face(name)
+  if name != "?" and face is none { return no_such_mood(name) }
+  for line in typed else [] {
+    if line > model.remarks.size { return "The transcript ends at line {model.remarks.size}." }
+    if face is some(drawn) and drawn != model.face_at(line) {
+      return "Line {line} wears {model.face_at(line)}, but {name} wears {drawn}."
+    }
+  }
+
+  var changed = List<Text>()
+  for line in 0..model.moods.size {
+    if typed is some(lines) and not lines.has(line) { continue }
+    if name == "?" {
+      if model.marks.swap_remove(line) is not none { changed.push("{line}") }
+    } else if typed is not none or (face == model.face_at(line) and not model.marks.has(line)) {
+      model.marks[line] = name
+      changed.push("{line}")
+    }
+  }
+
+  drawn = face else return rubbed_out(changed.size)
+  if changed.is_empty() { return "No unmarked line wears {drawn}." }
+  "Marked {name} at line{if changed.size > 1 { "s" } else { "" }} {changed.join(", ")}."
+}
+
+// Several lists may be right, so the model checks the one in the reply.
+fn clash(model: Model, reply: [Text]) -> List<Text> {
+  var line = 0
+  while not model.walks_to(line).is_empty() { line += 1 }
+
+  blamed = model.guesses().filter(guess => reply.has(guess))
+  expect model.clashes_with_only(blamed, line)
+  for spared in blamed {
+    expect not model.clashes_with_only(blamed.filter(guess => guess != spared), line)
+  }
+
+  ["By line {line}, these can't all be right:"] + blamed
+}
+
+const nothing_follows = "No arrow follows from your marks."
+
+fn deduce(model: Model, reply: [Text]) -> List<Text> {
+  walks = model.walks()
+  if walks.is_empty() { return clash(model, reply) }
+
+  var lines = List<Text>()
+  for row in model.chart.rows {
+    for remark in Remark.all {
+      if model.chart.after(row.name, [remark]) != "?" { continue }
+      wearer = model.face_in_all(walks, row.name, remark).map(face => "a mood that wears {face}")
+      target = model.target_in_all(walks, row.name, remark) else wearer else continue
+      lines.push("{row.name} {remark.name} -> {target}")
+    }
+  }
+
+  if lines.is_empty() { [nothing_follows] } else { ["By your marks:"] + lines }
+}
+
+fn fill(edit model: Model, reply: [Text]) -> List<Text> {
+  before = model
+  walks = before.walks()
+  if walks.is_empty() { return clash(before, reply) }
+
+  for edit row in model.chart.rows {
+    for remark in Remark.all {
+      row.arrows[Int(remark)] = before.target_in_all(walks, row.name, remark) else continue
+    }
+  }
+
+  changed = model.chart.rows.filter(row => not before.chart.rows.has(row))
+  if changed.is_empty() { [nothing_follows] } else { changed.map(row => drawn(row)) }
 }
 
 // Several runs may be right, so the model reads the one on this line of the reply, and checks it.
@@ -225,6 +311,22 @@ fn defeat(model: Model, reply: [Text]) -> List<Text> {
 
 // Makes the move in the model, and returns the reply that's due.
 fn due_reply(edit model: Model, move: Move, reply: [Text]) -> List<Text> {
+  before = model
+  var lines = make(edit model, move, reply)
+  stale = model.marks.filter((_, name) => model.chart.face(name) != before.chart.face(name))
+  model.marks.retain((line, _) => not stale.has(line))
+  if not stale.is_empty() { lines.push(rubbed_out(stale.size)) }
+  if is_clash(model) and not is_clash(before) {
+    lines.push("Your marks now clash. Type deduce to see how.")
+  }
+
+  lines
+}
+
+// With no marks, each line could be a mood of its own. Long games have too many walks to list.
+fn is_clash(model: Model) -> Bool { not model.marks.is_empty() and model.walks().is_empty() }
+
+fn make(edit model: Model, move: Move, reply: [Text]) -> List<Text> {
   match move {
     :say(run) => say(edit model, run)
     :face(name, face) => {
@@ -245,6 +347,9 @@ fn due_reply(edit model: Model, move: Move, reply: [Text]) -> List<Text> {
     :erase(name) => [if model.erase(name) { "Erased {name}." } else { no_such_mood(name) }]
     :chart => chart_report(model)
     :log => log(model)
+    :mark(lines, name) => [mark(edit model, lines, name)]
+    :deduce => deduce(model, reply)
+    :fill => fill(edit model, reply)
     :help => squeezed(views.help)
     :blank => []
     :mistake(line) => {
@@ -278,6 +383,21 @@ fn play(mood_count: MoodCount, seed: Int) {
 test "games at every size agree with the model" { play(each(3..=8), each(0..4)) }
 
 test "any game agrees with the model" (mood_count: MoodCount, seed: Int) { play(mood_count, seed) }
+
+fn play_with_marks(mood_count: MoodCount, seed: Int) {
+  robot = factory.build(mood_count, seed)
+  var model = Model.new(robot), game = Game.new(robot)
+  for move in guessing_moves(model, seed, 60) {
+    reply = squeezed(game.answer(move.line()))
+    expect reply == due_reply(edit model, move, reply)
+    expect game.status == if model.is_won { :won } else { :playing }
+    if model.is_won { break }
+  }
+}
+
+test "games with marks agree with the model" { play_with_marks(each(3..=5), each(0..8)) }
+
+test "any game with marks agrees with the model" (seed: Int) { play_with_marks(each(3, 4), seed) }
 
 // With few names and faces, runs often lead two moods to the same one. The last name isn't drawn.
 type Name = a | b | c | d | undrawn
