@@ -5,8 +5,9 @@ import ./marks { Marks }
 import ./remark { Remark }
 import ./transcript { Transcript }
 
-pub fn follow(chart: Chart, transcript: Transcript, marks: Marks) -> Groups {
-  follow_to(chart, transcript, marks, transcript.last_line())
+// Returns none if there are no marks, since nothing can clash then.
+pub fn watch(chart: Chart, transcript: Transcript, marks: Marks) -> Groups? {
+  if marks.is_empty() { none } else { follow_to(chart, transcript, marks, transcript.last_line()) }
 }
 
 // Takes in the whole chart, and the transcript and marks up to this line.
@@ -37,8 +38,13 @@ fn next_row(chart: Chart, from: Size, remark: Remark) -> Size? {
   try chart.moods.position(try chart.moods.value_at(from).arrow(remark))
 }
 
-// Returns the mood that follows for this line. None does during a clash.
-pub fn mood_at(groups: Groups, chart: Chart, line: Size) -> Text? {
+// Returns the mood that follows for each line, if any does. None does during a clash.
+pub fn moods(chart: Chart, transcript: Transcript, marks: Marks) -> List<Text?> {
+  groups = follow_to(chart, transcript, marks, transcript.last_line())
+  List.filled_by(transcript.last_line() + 1, line => mood_at(groups, chart, line))
+}
+
+fn mood_at(groups: Groups, chart: Chart, line: Size) -> Text? {
   if groups.is_clash { return none }
   chart.moods.key_at(try groups.row_at(line))
 }
@@ -47,7 +53,8 @@ pub fn mood_at(groups: Groups, chart: Chart, line: Size) -> Text? {
 pub data Finding { from: Size, remark: Remark, target: Target }
 
 // Returns the findings in the chart's order. There mustn't be a clash.
-pub fn findings(groups: Groups, chart: Chart) -> List<Finding> {
+pub fn findings(chart: Chart, transcript: Transcript, marks: Marks) -> List<Finding> {
+  groups = follow_to(chart, transcript, marks, transcript.last_line())
   var found = List<Finding>()
   for from in 0..chart.moods.size {
     for remark in Remark.all {
@@ -61,9 +68,9 @@ pub fn findings(groups: Groups, chart: Chart) -> List<Finding> {
 }
 
 // Draws each blank arrow whose target follows, and returns the rows that changed, in order.
-pub fn fill(edit chart: Chart, groups: Groups) -> List<Size> {
+pub fn fill(edit chart: Chart, transcript: Transcript, marks: Marks) -> List<Size> {
   var changed = List<Size>()
-  for finding in findings(groups, chart) {
+  for finding in findings(chart, transcript, marks) {
     :mood(row) = finding.target else continue
     name: Text = chart.moods.key_at(row)
     chart.moods.value_at(finding.from).set_arrow(finding.remark, name)

@@ -132,9 +132,9 @@ pub fn Game.answer(edit self, line: Str) -> Text {
       + if asked is some(:test_chart) and @notebook.chart.has_face(@robot.face()) { 1 } else { 0 }
 
   command = Command.parse(line) catch mistake { return mistake.message() }
-  was_clash = @notebook.groups.is_clash
+  was_clash = @notebook.is_clash()
   reply = @obey(command)
-  if @notebook.groups.is_clash and not was_clash { views.with_clash_warning(reply) } else { reply }
+  if @notebook.is_clash() and not was_clash { views.with_clash_warning(reply) } else { reply }
 }
 
 fn Game.obey(edit self, command: Command) -> Text {

@@ -17,22 +17,20 @@ pub type Notebook {
   pub readonly chart: Chart = Chart {},
   pub readonly readings: List<Reading>,  // One for each line, redone when the chart changes.
   pub readonly marks: Marks = Map(),
-  // What follows from the marks, redone when they or the chart change.
-  pub readonly groups: Groups,
+  // Kept while there are marks, so that a remark is checked for a clash without starting again.
+  groups: Groups? = none,
 }
   claim trail.is_trail(@chart, @transcript, @readings)
 
 pub fn Notebook.new(first_face: Face) -> Notebook {
   transcript = Transcript { first_face }
-  Notebook {
-    transcript,
-    readings: trail.follow(Chart {}, transcript),
-    groups: deduction.follow(Chart {}, transcript, Map()),
-  }
+  Notebook { transcript, readings: trail.follow(Chart {}, transcript) }
 }
 
 // The chart's reading of the last line.
 pub fn Notebook.reading(self) -> read Reading { @readings[@readings.size - 1] }
+
+pub fn Notebook.is_clash(self) -> Bool { @groups is some(groups) and groups.is_clash }
 
 // Adds lines to the transcript, and returns them as they're printed.
 pub fn Notebook.record(edit self, exchanges: [Exchange]) -> Text {
@@ -46,7 +44,7 @@ pub fn Notebook.record(edit self, exchanges: [Exchange]) -> Text {
     lines.push(views.exchange(@transcript.last_line(), said))
     if reading.is_surprise { lines.push(views.surprise) }
     @readings.push(reading)
-    @groups.add_line(said)
+    if edit @groups is some(groups) { groups.add_line(said) }
   }
 
   if not @chart.moods.is_empty() { lines.push(views.whereabouts(@reading())) }
@@ -57,7 +55,7 @@ pub fn Notebook.draw(edit self, change: Change) -> Text {
   drawing.apply(edit @chart, change) catch missing { return views.no_such_mood(missing.name) }
   @readings = trail.follow(@chart, @transcript)
   stale_count = rub_out_stale(edit @marks, @chart, @transcript)
-  @groups = deduction.follow(@chart, @transcript, @marks)
+  @groups = deduction.watch(@chart, @transcript, @marks)
   reply = match change {
     :mood(name, _) | :face(name, _) | :arrow(name, _, _) => views.drawn(@chart, name)
     :erase(name) => "Erased {name}."
@@ -68,35 +66,35 @@ pub fn Notebook.draw(edit self, change: Change) -> Text {
 
 pub fn Notebook.mark(edit self, lines: Lines, name: Str) -> Text {
   marked = place(edit @marks, @chart, @transcript, lines, name) catch e { return views.refusal(e) }
-  @groups = deduction.follow(@chart, @transcript, @marks)
+  @groups = deduction.watch(@chart, @transcript, @marks)
   views.marked(name, marked)
 }
 
 pub fn Notebook.unmark(edit self, lines: Lines) -> Text {
   count = rub_out(edit @marks, @transcript, lines) catch e { return views.refusal(e) }
-  @groups = deduction.follow(@chart, @transcript, @marks)
+  @groups = deduction.watch(@chart, @transcript, @marks)
   views.rubbed_out(count)
 }
 
 pub fn Notebook.deduce(self) -> Text {
-  if @groups.is_clash {
+  if @is_clash() {
     return views.clash(@chart, clash.find(@chart, @transcript, @marks))
   }
 
-  views.findings(@chart, deduction.findings(@groups, @chart))
+  views.findings(@chart, deduction.findings(@chart, @transcript, @marks))
 }
 
 pub fn Notebook.fill(edit self) -> Text {
-  if @groups.is_clash { return @deduce() }
+  if @is_clash() { return @deduce() }
 
-  changed = deduction.fill(edit @chart, @groups)
+  changed = deduction.fill(edit @chart, @transcript, @marks)
   @readings = trail.follow(@chart, @transcript)
-  @groups = deduction.follow(@chart, @transcript, @marks)
+  @groups = deduction.watch(@chart, @transcript, @marks)
   views.filled(@chart, changed)
 }
 
 pub fn Notebook.log(self) -> Text {
-  deduced = List.filled_by(@readings.size, line => deduction.mood_at(@groups, @chart, line))
+  deduced = if @marks.is_empty() { [] } else { deduction.moods(@chart, @transcript, @marks) }
   views.log(@transcript, @readings, @marks, deduced)
 }
 
