@@ -82,9 +82,11 @@ test "bad options are refused" with scenarios {
 
 const readme: [u8] = embed "../README.md"
 
-test "the game in README.md plays as it's shown there" with scenarios {
-  (_, some(rest)) = readme.utf8_lossy().cut_text("where `>` marks what's typed:\n\n")
-    else panic("README.md shows a game")
+test "the games in README.md play as they're shown there" with scenarios {
+  (opening, last_command) =
+    each(("where `>` marks what's typed", "test"), ("another game with `--seed 7`", "deduce"))
+  (_, some(rest)) =
+    readme.utf8_lossy().cut_text("{opening}:\n\n") else panic("README.md shows a game")
   var typed = "", shown = ""
   for line in rest.lines() {
     if line.strip_prefix("    > ") is some(command) {
@@ -96,7 +98,7 @@ test "the game in README.md plays as it's shown there" with scenarios {
     }
   }
 
-  expect typed.ends_with("test\n")
+  expect typed.ends_with("{last_command}\n")
   with_tool(() => {
     welcome = run_command("--seed 7", input: "").stdout
     expect run_command("--seed 7", input: typed).stdout == welcome + shown
