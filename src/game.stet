@@ -69,6 +69,11 @@ pub fn Game.answer(edit self, line: Str) -> Text {
     else => identical(@notebook.chart, old @notebook.chart)
   }
 
+  // A line that starts a clash is warned of.
+  claim if @notebook.is_clash() and not (old @notebook).is_clash() {
+    result.ends_with(views.clash_warning)
+  }
+
   // There's no way to win but by testing a chart that behaves like the robot.
   claim if @status is :won and old @status is not :won {
     asked is some(:test_chart) and any mood: Text { behaves_like(@robot, @notebook.chart, mood) }
@@ -134,7 +139,7 @@ pub fn Game.answer(edit self, line: Str) -> Text {
   command = Command.parse(line) catch mistake { return mistake.message() }
   was_clash = @notebook.is_clash()
   reply = @obey(command)
-  if @notebook.is_clash() and not was_clash { views.with_clash_warning(reply) } else { reply }
+  if @notebook.is_clash() and not was_clash { "{reply}\n{views.clash_warning}" } else { reply }
 }
 
 fn Game.obey(edit self, command: Command) -> Text {

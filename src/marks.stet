@@ -14,6 +14,16 @@ pub type Refusal =
   | other_face(line: Size, seen: Face, name: Text, drawn: Face)
   | none_unmarked(Face)
 
+// Each mark is at a line that exists, and names a drawn mood that wears that line's face.
+pub spec fn are_fitting(marks: Marks, chart: Chart, transcript: Transcript) -> Bool {
+  every line, name in marks { fits(chart, transcript, line, name) }
+}
+
+spec fn fits(chart: Chart, transcript: Transcript, line: Int, name: Text) -> Bool {
+  if line == 0 { return chart.wears(name, transcript.first_face) }
+  transcript.exchanges.get(line - 1) is some(said) and chart.wears(name, said.face)
+}
+
 // Returns the lines that were marked, in order and once each.
 pub fn place(
   edit marks: Marks,
@@ -22,6 +32,10 @@ pub fn place(
   lines: Lines,
   name: Str,
 ) -> List<Size> {
+  claim terminates
+  claim if fails { identical(marks, old marks) }
+  claim if are_fitting(old marks, chart, transcript) { are_fitting(marks, chart, transcript) }
+
   face = chart.face(name) else fail Refusal.no_such_mood(name)
   chosen = match lines {
     :all => unmarked(marks, transcript, face)
@@ -41,6 +55,8 @@ pub fn place(
 }
 
 fn unmarked(marks: Marks, transcript: Transcript, face: Face) -> List<Size> {
+  claim every line in result { transcript.face_at(line) == face }
+
   var lines = List<Size>()
   for line in 0..transcript.last_line() + 1 {
     if transcript.face_at(line) == face and not marks.has(line) { lines.push(line) }
@@ -51,6 +67,10 @@ fn unmarked(marks: Marks, transcript: Transcript, face: Face) -> List<Size> {
 
 // Returns how many marks were rubbed out.
 pub fn rub_out(edit marks: Marks, transcript: Transcript, lines: Lines) -> Int {
+  claim terminates
+  claim if fails { identical(marks, old marks) }
+  claim every line, name in marks { (old marks).get(line) == name }
+
   count_before = marks.size
   match lines {
     :all => marks.clear()
@@ -66,6 +86,10 @@ pub fn rub_out(edit marks: Marks, transcript: Transcript, lines: Lines) -> Int {
 
 // Rubs out the marks of any mood that has been erased or given another face, and returns how many.
 pub fn rub_out_stale(edit marks: Marks, chart: Chart, transcript: Transcript) -> Int {
+  proved require every line, _ in marks { line <= transcript.exchanges.size }
+
+  claim are_fitting(marks, chart, transcript)
+
   count_before = marks.size
   marks.retain((line, name) => chart.face(name) == transcript.face_at(line))
   count_before - marks.size

@@ -1,13 +1,14 @@
 // All that the player has: the transcript, their chart and marks, and what those make of each line.
 // A notebook never sees the robot, so its answers can't give a mood away.
 import ./chart { Chart }
-import ./clash
-import ./compare { Pair, compare_within }
-import ./deduction
+import ./clash { Clash }
+import ./compare { Pair, compare_within, finishes }
+import ./deduction { Finding }
 import ./drawing { Change }
+import ./explanation { is_explained, needs_a_mark_to_clash }
 import ./face { Face }
-import ./groups { Groups }
-import ./marks { Lines, Marks, place, rub_out, rub_out_stale }
+import ./groups { Groups, has_an_explanation }
+import ./marks { Lines, Marks, are_fitting, place, rub_out, rub_out_stale }
 import ./trail { Reading }
 import ./transcript { Exchange, Transcript }
 import ./views
@@ -21,6 +22,8 @@ pub type Notebook {
   groups: Groups? = none,
 }
   claim trail.is_trail(@chart, @transcript, @readings)
+  claim are_fitting(@marks, @chart, @transcript)
+  claim deduction.is_watch(@groups, @chart, @transcript, @marks)
 
 pub fn Notebook.new(first_face: Face) -> Notebook {
   transcript = Transcript { first_face }
@@ -30,12 +33,20 @@ pub fn Notebook.new(first_face: Face) -> Notebook {
 // The chart's reading of the last line.
 pub fn Notebook.reading(self) -> read Reading { @readings[@readings.size - 1] }
 
-pub fn Notebook.is_clash(self) -> Bool { @groups is some(groups) and groups.is_clash }
+pub fn Notebook.is_clash(self) -> Bool {
+  claim result == not is_explained(@chart, @transcript, @marks)
+
+  proof needs_a_mark_to_clash(@chart, @transcript, @marks)
+  groups = @groups else return false
+  proof has_an_explanation(groups)
+  groups.is_clash
+}
 
 // Adds lines to the transcript, and returns them as they're printed.
 pub fn Notebook.record(edit self, exchanges: [Exchange]) -> Text {
   claim @transcript.exchanges == old @transcript.exchanges + exchanges
   claim @transcript.first_face == old @transcript.first_face
+  claim identical(@chart, old @chart) and identical(@marks, old @marks)
 
   var lines = List<Text>()
   for said in exchanges {
@@ -52,6 +63,8 @@ pub fn Notebook.record(edit self, exchanges: [Exchange]) -> Text {
 }
 
 pub fn Notebook.draw(edit self, change: Change) -> Text {
+  claim drawing.is_made(change, old @chart, @chart)
+
   drawing.apply(edit @chart, change) catch missing { return views.no_such_mood(missing.name) }
   @readings = trail.follow(@chart, @transcript)
   stale_count = rub_out_stale(edit @marks, @chart, @transcript)
@@ -77,6 +90,17 @@ pub fn Notebook.unmark(edit self, lines: Lines) -> Text {
 }
 
 pub fn Notebook.deduce(self) -> Text {
+  claim if is_explained(@chart, @transcript, @marks) {
+    any found: List<Finding> {
+      deduction.are_due(found, @chart, @transcript, @marks)
+        and result == views.findings(@chart, found)
+    }
+  } else {
+    any found: Clash {
+      found.is_true_of(@chart, @transcript, @marks) and result == views.clash(@chart, found)
+    }
+  }
+
   if @is_clash() {
     return views.clash(@chart, clash.find(@chart, @transcript, @marks))
   }
@@ -85,6 +109,13 @@ pub fn Notebook.deduce(self) -> Text {
 }
 
 pub fn Notebook.fill(edit self) -> Text {
+  claim finishes(@chart, old @chart)
+  claim if is_explained(old @chart, @transcript, @marks) {
+    deduction.is_filled(@chart, old @chart, @transcript, @marks)
+  } else {
+    identical(self, old self) and result == @deduce()
+  }
+
   if @is_clash() { return @deduce() }
 
   changed = deduction.fill(edit @chart, @transcript, @marks)
@@ -94,6 +125,13 @@ pub fn Notebook.fill(edit self) -> Text {
 }
 
 pub fn Notebook.log(self) -> Text {
+  claim if not @marks.is_empty() {
+    any deduced: List<Text?> {
+      deduction.are_moods_due(deduced, @chart, @transcript, @marks)
+        and result == views.log(@transcript, @readings, @marks, deduced)
+    }
+  }
+
   deduced = if @marks.is_empty() { [] } else { deduction.moods(@chart, @transcript, @marks) }
   views.log(@transcript, @readings, @marks, deduced)
 }

@@ -183,9 +183,7 @@ pub fn filled(chart: Chart, rows: [Size]) -> Text {
   rows.map(row => drawn(chart, chart.moods.key_at(row))).join("\n")
 }
 
-pub fn with_clash_warning(reply: Str) -> Text {
-  "{reply}\nYour marks now clash. Type deduce to see how."
-}
+pub const clash_warning = "Your marks now clash. Type deduce to see how."
 
 pub fn clash(chart: Chart, found: Clash) -> Text {
   var lines: List<Text> = ["By line {found.line}, these can't all be right:"]
