@@ -65,9 +65,19 @@ pub fn Game.answer(edit self, line: Str) -> Text {
   // The chart is what the player has drawn, or has asked to have filled in.
   claim match asked {
     some(:draw(change)) => drawing.is_made(change, old @notebook.chart, @notebook.chart)
-    some(:fill) => compare.finishes(@notebook.chart, old @notebook.chart)
+    some(:fill) => @notebook.has_filled(old @notebook)
     else => identical(@notebook.chart, old @notebook.chart)
   }
+
+  // Marking changes nothing but the marks.
+  claim if asked is some(:mark(_, _) | :unmark(_)) {
+    identical(@notebook.transcript, old @notebook.transcript)
+      and identical(@notebook.readings, old @notebook.readings)
+  }
+
+  // These replies are the notebook's, whose claims say that they give just what follows.
+  claim if asked is some(:deduce) { result == @notebook.deduce() }
+  claim if asked is some(:log) { result == @notebook.log() }
 
   // A line that starts a clash is warned of.
   claim if @notebook.is_clash() and not (old @notebook).is_clash() {
@@ -105,6 +115,14 @@ pub fn Game.answer(edit self, line: Str) -> Text {
       are_right(flaws, @robot, @notebook.chart, @notebook.reading().moods)
         and result == views.defeat(@notebook.chart, flaws, @notebook.readings)
     }
+  }
+
+  // Marks have no say in which runs those are.
+  claim if asked is some(:test_chart)
+      and @status is not :won
+      and @notebook.chart.has_face(@robot.face()) {
+    judge(@robot, @notebook.chart, @notebook.reading().moods) is :flawed(flaws)
+      and result == views.defeat(@notebook.chart, flaws, @notebook.readings)
   }
 
   // Remarks that are suggested to tell two moods apart really do.

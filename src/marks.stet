@@ -24,6 +24,20 @@ spec fn fits(chart: Chart, transcript: Transcript, line: Int, name: Text) -> Boo
   transcript.exchanges.get(line - 1) is some(said) and chart.wears(name, said.face)
 }
 
+spec fn is_chosen(
+  line: Size,
+  lines: Lines,
+  name: Text,
+  marks: Marks,
+  chart: Chart,
+  transcript: Transcript,
+) -> Bool {
+  match lines {
+    :all => not marks.has(line) and fits(chart, transcript, line, name)
+    :listed(typed) => typed.has(line)
+  }
+}
+
 // Returns the lines that were marked, in order and once each.
 pub fn place(
   edit marks: Marks,
@@ -35,6 +49,16 @@ pub fn place(
   claim terminates
   claim if fails { identical(marks, old marks) }
   claim if are_fitting(old marks, chart, transcript) { are_fitting(marks, chart, transcript) }
+  claim if succeeds {
+    every line: Size {
+      marks.get(line)
+        == if is_chosen(line, lines, name, old marks, chart, transcript) {
+          name
+        } else {
+          (old marks).get(line)
+        }
+    }
+  }
 
   face = chart.face(name) else fail Refusal.no_such_mood(name)
   chosen = match lines {
@@ -50,15 +74,35 @@ pub fn place(
   }
 
   if chosen.is_empty() { fail Refusal.none_unmarked(face) }
-  for line in chosen { marks[line] = name }
+  prove every line: Size {
+    chosen.has(line) == is_chosen(line, lines, name, marks, chart, transcript)
+  }
+
+  prove every line in chosen { fits(chart, transcript, line, name) }
+  for at, line in chosen {
+    invariant if are_fitting(old marks, chart, transcript) { are_fitting(marks, chart, transcript) }
+    invariant every other: Size {
+      marks.get(other) == if chosen[..at].has(other) { name } else { (old marks).get(other) }
+    }
+
+    marks[line] = name
+  }
+
   chosen
 }
 
 fn unmarked(marks: Marks, transcript: Transcript, face: Face) -> List<Size> {
-  claim every line in result { transcript.face_at(line) == face }
+  claim every line: Size {
+    result.has(line) == (transcript.face_at(line) == face and not marks.has(line))
+  }
 
   var lines = List<Size>()
   for line in 0..transcript.last_line() + 1 {
+    invariant every other: Size {
+      lines.has(other)
+        == (other < line and transcript.face_at(other) == face and not marks.has(other))
+    }
+
     if transcript.face_at(line) == face and not marks.has(line) { lines.push(line) }
   }
 
@@ -69,7 +113,16 @@ fn unmarked(marks: Marks, transcript: Transcript, face: Face) -> List<Size> {
 pub fn rub_out(edit marks: Marks, transcript: Transcript, lines: Lines) -> Int {
   claim terminates
   claim if fails { identical(marks, old marks) }
-  claim every line, name in marks { (old marks).get(line) == name }
+  claim if succeeds {
+    every line: Size {
+      marks.get(line)
+        == if lines is :listed(typed) and not typed.has(line) {
+          (old marks).get(line)
+        } else {
+          none
+        }
+    }
+  }
 
   count_before = marks.size
   match lines {
@@ -89,6 +142,9 @@ pub fn rub_out_stale(edit marks: Marks, chart: Chart, transcript: Transcript) ->
   proved require every line, _ in marks { line <= transcript.exchanges.size }
 
   claim are_fitting(marks, chart, transcript)
+  claim every line, name in old marks {
+    if fits(chart, transcript, line, name) { marks.get(line) == name }
+  }
 
   count_before = marks.size
   marks.retain((line, name) => chart.face(name) == transcript.face_at(line))

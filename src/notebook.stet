@@ -108,13 +108,20 @@ pub fn Notebook.deduce(self) -> Text {
   views.findings(@chart, deduction.findings(@chart, @transcript, @marks))
 }
 
+// The blank arrows whose targets follow have been drawn, unless there's a clash, and no others.
+pub spec fn Notebook.has_filled(self, before: Notebook) -> Bool {
+  opaque
+  finishes(@chart, before.chart)
+    and if is_explained(before.chart, before.transcript, before.marks) {
+      deduction.is_filled(@chart, before.chart, before.transcript, before.marks)
+    } else {
+      identical(self, before)
+    }
+}
+
 pub fn Notebook.fill(edit self) -> Text {
-  claim finishes(@chart, old @chart)
-  claim if is_explained(old @chart, @transcript, @marks) {
-    deduction.is_filled(@chart, old @chart, @transcript, @marks)
-  } else {
-    identical(self, old self) and result == @deduce()
-  }
+  claim @has_filled(old self)
+  claim if (old self).is_clash() { result == @deduce() }
 
   if @is_clash() { return @deduce() }
 
