@@ -388,12 +388,17 @@ test "the robot's own names on an unfinished chart aren't taken for its moods" {
     """
 }
 
+type EarlyLine = Int where 0 <= it <= 3
+
 type Move =
   | say(Remark)
   | draw(SmallName, is_sad: Bool)
   | arrow(SmallName, Remark, SmallName)
   | erase(SmallName)
   | apart(SmallName, SmallName)
+  | mark(line: EarlyLine, SmallName)
+  | deduce
+  | fill
   | chart
   | log
   | noise(Text)
@@ -405,6 +410,9 @@ fn Move.line(self) -> Text {
     :arrow(from, remark, to) => "arrow {from.name} {remark.name} {to.name}"
     :erase(mood) => "erase {mood.name}"
     :apart(left, right) => "apart {left.name} {right.name}"
+    :mark(line, mood) => "mark {line} {mood.name}"
+    :deduce => "deduce"
+    :fill => "fill"
     :chart => "chart"
     :log => "log"
     :noise(text) => "mood {text}"

@@ -1,6 +1,8 @@
 // Games with marks, against the robot with 4 moods and seed 7.
-import ./factory
+import ./factory { MoodCount }
 import ./game { Game }
+import ./model { Model }
+import ./player { guessing_moves }
 
 const warning = "Your marks now clash. Type deduce to see how."
 
@@ -279,4 +281,17 @@ test "a game is won by marking every line and filling in the chart" {
     """
   expect game.answer("test").contains("It took 22 remarks, 1 test and 0 hints.")
   expect game.status == :won
+}
+
+test "a game with marks gets the same tests as one without" (mood_count: MoodCount, seed: Int) {
+  robot = factory.build(mood_count, seed)
+  var game = Game.new(robot), unmarked = Game.new(robot)
+  for move in guessing_moves(Model.new(robot), seed, 60) {
+    if move is :fill { continue }
+
+    _ = game.answer(move.line())
+    if move is not :mark(_, _) { _ = unmarked.answer(move.line()) }
+    for line in ["chart", "hint", "test"] { expect game.answer(line) == unmarked.answer(line) }
+    expect game.status == unmarked.status
+  }
 }
