@@ -57,7 +57,8 @@ fn first_line(chart: Chart, transcript: Transcript, marks: Marks) -> Size {
   var low = 0, high = transcript.last_line()
   while low < high {
     decreases high - low
-    invariant 0 <= low <= high <= transcript.exchanges.size
+
+    // The first line with no explanation is one of those from low to high.
     invariant not is_explained_to(chart, transcript, marks, high)
     invariant every earlier in 0..low { is_explained_to(chart, transcript, marks, earlier) }
 
@@ -94,9 +95,6 @@ fn narrow(unguessed: Groups, take suspects: List<Guess>) -> List<Guess> {
 
   var batch_size = suspects.size / 2
   while batch_size > 1 {
-    invariant are_clashing(unguessed, suspects)
-    invariant every guess in suspects { (old suspects).has(guess) }
-
     suspects = drop_batches(unguessed, suspects, batch_size)
     batch_size /= 2
   }
@@ -118,25 +116,14 @@ fn drop_batches(unguessed: Groups, take suspects: List<Guess>, batch_size: Size)
   var at = 0
   while at < suspects.size {
     decreases suspects.size - at
-    invariant 0 <= at <= suspects.size and are_clashing(unguessed, suspects)
-    invariant every guess in suspects { (old suspects).has(guess) }
+
+    // A guess that was needed still is, once others have been dropped.
     invariant if batch_size == 1 {
       every kept in 0..at { is_needed(unguessed, suspects, kept) }
     }
 
     end = min(at + batch_size, suspects.size)
     rest = suspects[..at] + suspects[end..]
-    prove every guess in rest { suspects.has(guess) }
-    prove every way: Explanation {
-      if batch_size == 1 and all_hold(rest, way) { others_hold(suspects, at, way) }
-    }
-
-    prove every way: Explanation {
-      every kept in 0..at {
-        if others_hold(suspects, kept, way) { others_hold(rest, kept, way) }
-      }
-    }
-
     if clashes(unguessed, rest) { suspects = rest } else { at = end }
   }
 

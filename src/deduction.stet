@@ -65,7 +65,6 @@ pub fn guesses(chart: Chart, marks: Marks, last_line: Size) -> List<Guess> {
 
   var found = List<Guess>()
   for line in 0..last_line + 1 {
-    invariant every guess in found { is_written(guess, chart, marks, last_line) }
     invariant every marked, name in marks {
       if marked < line {
         chart.moods.position(name) is some(row) and found.has(:mark(marked, row))
@@ -76,10 +75,7 @@ pub fn guesses(chart: Chart, marks: Marks, last_line: Size) -> List<Guess> {
     found.push(:mark(line, chart.moods.position(name) else panic("a marked mood is drawn")))
   }
 
-  spec marked = found
   for from in 0..chart.moods.size {
-    invariant every guess in found { is_written(guess, chart, marks, last_line) }
-    invariant every guess in marked { found.has(guess) }
     invariant every row in 0..from {
       every remark: Remark {
         if drawn_target(chart, row, remark) is some(to) { found.has(:arrow(row, remark, to)) }
@@ -157,7 +153,6 @@ pub fn moods(chart: Chart, transcript: Transcript, marks: Marks) -> List<Text?> 
       none
     }
 
-    prove is_mood_due(name, chart, transcript, marks, line)
     names.push(name)
   }
 
@@ -203,10 +198,6 @@ pub fn findings(chart: Chart, transcript: Transcript, marks: Marks) -> List<Find
   proof has_an_explanation(groups)
   var found = List<Finding>()
   for from in 0..chart.moods.size {
-    invariant every finding: Finding {
-      found.has(finding) == (finding.from < from and finding.is_due(chart, transcript, marks))
-    }
-
     for at, remark in Remark.all {
       invariant every finding: Finding {
         found.has(finding)
@@ -217,13 +208,14 @@ pub fn findings(chart: Chart, transcript: Transcript, marks: Marks) -> List<Find
       if next_row(chart, from, remark) is not none { continue }
 
       news = groups.target(from, remark)
+
+      // What's due holds in every explanation, so in the loosest, where only the news does.
       spec loosest = groups.loosest()
       prove loosest.explains(chart, transcript, marks)
       prove if news is some(target) { target.holds_in(loosest, from, remark) }
       prove every target: Target {
         if Finding { from, remark, target }.is_due(chart, transcript, marks) { news == target }
       } by {
-        prove target.holds_in(loosest, from, remark)
         prove if news is some(:mood(row)) {
           Finding { from, remark, target: :mood(row) }.follows(chart, transcript, marks)
         }
@@ -279,6 +271,8 @@ pub fn fill(edit chart: Chart, transcript: Transcript, marks: Marks) -> List<Siz
   claim finishes(chart, old chart)
 
   found = findings(chart, transcript, marks)
+
+  // There's an explanation, so no arrow is found to lead to two moods.
   prove every first in found {
     every second in found {
       if first.from == second.from

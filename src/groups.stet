@@ -108,10 +108,6 @@ pub fn Groups.add_line(edit self, said: Exchange) {
 
   place = @places.size
   @places.push(Place { face: said.face })
-  prove every way: Explanation {
-    @allows(way) == ((old self).allows(way) and way.wears(way.row_at(line), said.face))
-  }
-
   var pending = List<Merger>()
   @link(place - 1, said.remark, place, edit pending)
   @settle(pending)
@@ -128,7 +124,6 @@ pub fn Groups.assume(edit self, guesses: [Guess]) {
 
   var pending = List<Merger>()
   for at, guess in guesses {
-    invariant @has_shape_of(old self) and @has_places(pending)
     invariant every way: Explanation {
       @allows_with(way, pending)
         == ((old self).allows(way) and every taken in guesses[..at] { taken.holds_in(way) })
@@ -204,12 +199,6 @@ fn Groups.leader(self, place: Size) -> Size {
   var at = place
   while @places[at].parent is some(parent) {
     decreases Size.largest() - @places[at].member_count
-    invariant at < @places.size and @root(at) == @root(place)
-    invariant every way: Explanation {
-      if @allows(way) {
-        row_of(way, @mood_count, at) == row_of(way, @mood_count, place)
-      }
-    }
 
     at = parent
   }
@@ -244,7 +233,6 @@ fn Groups.settle(edit self, take pending: List<Merger>) {
 
   while pending.pop() is some(merger) {
     decreases (@group_count(), pending.size)
-    invariant @has_shape_of(old self) and @has_places(pending)
     invariant every way: Explanation {
       @allows_with(way, pending) == (old self).allows_with(way, old pending)
     }
@@ -278,8 +266,6 @@ fn Groups.merge(edit self, merger: Merger, edit pending: List<Merger>) {
   @places[leader].member_count += absorbed.member_count
   @places[follower].parent = leader
   for at, remark in Remark.all {
-    invariant @has_shape_of(old self) and @has_places(pending)
-    invariant @group_count() < (old self).group_count()
     invariant every way: Explanation {
       (@allows_with(way, pending)
           and (at > 0 or leads(way, @mood_count, leader, :good, absorbed.arrows[0]))

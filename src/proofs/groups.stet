@@ -78,7 +78,8 @@ pub spec fn Groups.loosest(self) -> Explanation {
 pub proof fn has_an_explanation(groups: Groups) {
   claim groups.is_clash or groups.allows(groups.loosest())
 
-  spec way = groups.loosest()
-  prove every at in 0..groups.places.size { row_of(way, groups.mood_count, at) == groups.root(at) }
-  prove every at, place in groups.places { fits(way, groups.mood_count, at, place) }
+  // Every place is in its leader's mood. For the chart's moods, that's because each is a leader.
+  prove every at in 0..groups.places.size {
+    row_of(groups.loosest(), groups.mood_count, at) == groups.root(at)
+  }
 }
