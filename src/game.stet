@@ -6,6 +6,7 @@ import ./compare { Comparison }
 import ./drawing
 import ./hints { Hint }
 import ./judge { Flaw, are_right, behaves_like, judge, true_face }
+import ./marks { are_kept, is_placed, is_rubbed_out }
 import ./notebook { Notebook }
 import ./robot { Robot }
 import ./views
@@ -69,6 +70,22 @@ pub fn Game.answer(edit self, line: Str) -> Text {
     else => identical(@notebook.chart, old @notebook.chart)
   }
 
+  // The marks are those that the player has made, and that still fit the chart.
+  claim identical(@notebook.marks, old @notebook.marks) or match asked {
+    some(:mark(lines, name)) => is_placed(
+      @notebook.marks,
+      old @notebook.marks,
+      @notebook.chart,
+      @notebook.transcript,
+      lines,
+      name,
+    )
+    some(:unmark(lines)) => is_rubbed_out(@notebook.marks, old @notebook.marks, lines)
+    some(:draw(_)) =>
+      are_kept(@notebook.marks, old @notebook.marks, @notebook.chart, @notebook.transcript)
+    else => false
+  }
+
   // Marking changes nothing but the marks.
   claim if asked is some(:mark(_, _) | :unmark(_)) {
     identical(@notebook.transcript, old @notebook.transcript)
@@ -77,6 +94,7 @@ pub fn Game.answer(edit self, line: Str) -> Text {
 
   // These replies are the notebook's, whose claims say that they give just what follows.
   claim if asked is some(:deduce) { result == @notebook.deduce() }
+  claim if asked is some(:fill) and (old @notebook).is_clash() { result == @notebook.deduce() }
   claim if asked is some(:log) { result == @notebook.log() }
 
   // A line that starts a clash is warned of.

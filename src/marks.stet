@@ -38,6 +38,44 @@ spec fn is_chosen(
   }
 }
 
+// The chosen lines have been marked, and no other mark is different.
+pub spec fn is_placed(
+  marks: Marks,
+  before: Marks,
+  chart: Chart,
+  transcript: Transcript,
+  lines: Lines,
+  name: Text,
+) -> Bool {
+  every line: Size {
+    marks.get(line)
+      == if is_chosen(line, lines, name, before, chart, transcript) {
+        name
+      } else {
+        before.get(line)
+      }
+  }
+}
+
+pub spec fn is_rubbed_out(marks: Marks, before: Marks, lines: Lines) -> Bool {
+  every line: Size {
+    marks.get(line)
+      == if lines is :listed(typed) and not typed.has(line) { before.get(line) } else { none }
+  }
+}
+
+// Just the marks that still fit the chart are left.
+pub spec fn are_kept(marks: Marks, before: Marks, chart: Chart, transcript: Transcript) -> Bool {
+  every line: Size {
+    marks.get(line)
+      == if before.get(line) is some(name) and fits(chart, transcript, line, name) {
+        name
+      } else {
+        none
+      }
+  }
+}
+
 // Returns the lines that were marked, in order and once each.
 pub fn place(
   edit marks: Marks,
@@ -49,16 +87,7 @@ pub fn place(
   claim terminates
   claim if fails { identical(marks, old marks) }
   claim if are_fitting(old marks, chart, transcript) { are_fitting(marks, chart, transcript) }
-  claim if succeeds {
-    every line: Size {
-      marks.get(line)
-        == if is_chosen(line, lines, name, old marks, chart, transcript) {
-          name
-        } else {
-          (old marks).get(line)
-        }
-    }
-  }
+  claim if succeeds { is_placed(marks, old marks, chart, transcript, lines, name) }
 
   face = chart.face(name) else fail Refusal.no_such_mood(name)
   chosen = match lines {
@@ -113,16 +142,7 @@ fn unmarked(marks: Marks, transcript: Transcript, face: Face) -> List<Size> {
 pub fn rub_out(edit marks: Marks, transcript: Transcript, lines: Lines) -> Int {
   claim terminates
   claim if fails { identical(marks, old marks) }
-  claim if succeeds {
-    every line: Size {
-      marks.get(line)
-        == if lines is :listed(typed) and not typed.has(line) {
-          (old marks).get(line)
-        } else {
-          none
-        }
-    }
-  }
+  claim if succeeds { is_rubbed_out(marks, old marks, lines) }
 
   count_before = marks.size
   match lines {
@@ -142,9 +162,7 @@ pub fn rub_out_stale(edit marks: Marks, chart: Chart, transcript: Transcript) ->
   proved require every line, _ in marks { line <= transcript.exchanges.size }
 
   claim are_fitting(marks, chart, transcript)
-  claim every line, name in old marks {
-    if fits(chart, transcript, line, name) { marks.get(line) == name }
-  }
+  claim are_kept(marks, old marks, chart, transcript)
 
   count_before = marks.size
   marks.retain((line, name) => chart.face(name) == transcript.face_at(line))

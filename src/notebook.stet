@@ -8,7 +8,9 @@ import ./drawing { Change }
 import ./explanation { is_explained, needs_a_mark_to_clash }
 import ./face { Face }
 import ./groups { Groups, has_an_explanation }
-import ./marks { Lines, Marks, are_fitting, place, rub_out, rub_out_stale }
+import ./marks {
+  Lines, Marks, are_fitting, are_kept, is_placed, is_rubbed_out, place, rub_out, rub_out_stale,
+}
 import ./trail { Reading }
 import ./transcript { Exchange, Transcript }
 import ./views
@@ -64,6 +66,7 @@ pub fn Notebook.record(edit self, exchanges: [Exchange]) -> Text {
 
 pub fn Notebook.draw(edit self, change: Change) -> Text {
   claim drawing.is_made(change, old @chart, @chart)
+  claim are_kept(@marks, old @marks, @chart, @transcript)
 
   drawing.apply(edit @chart, change) catch missing { return views.no_such_mood(missing.name) }
   @readings = trail.follow(@chart, @transcript)
@@ -78,12 +81,19 @@ pub fn Notebook.draw(edit self, change: Change) -> Text {
 }
 
 pub fn Notebook.mark(edit self, lines: Lines, name: Str) -> Text {
+  claim identical(@transcript, old @transcript) and identical(@readings, old @readings)
+  claim identical(@marks, old @marks)
+    or is_placed(@marks, old @marks, @chart, @transcript, lines, name)
+
   marked = place(edit @marks, @chart, @transcript, lines, name) catch e { return views.refusal(e) }
   @groups = deduction.watch(@chart, @transcript, @marks)
   views.marked(name, marked)
 }
 
 pub fn Notebook.unmark(edit self, lines: Lines) -> Text {
+  claim identical(@transcript, old @transcript) and identical(@readings, old @readings)
+  claim identical(@marks, old @marks) or is_rubbed_out(@marks, old @marks, lines)
+
   count = rub_out(edit @marks, @transcript, lines) catch e { return views.refusal(e) }
   @groups = deduction.watch(@chart, @transcript, @marks)
   views.rubbed_out(count)
