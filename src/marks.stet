@@ -150,7 +150,14 @@ pub fn rub_out(edit marks: Marks, transcript: Transcript, lines: Lines) -> Int {
     :listed(typed) => {
       last_line = transcript.last_line()
       if typed.any(line => line > last_line) { fail Refusal.no_such_line(last_line) }
-      for line in typed { marks.swap_remove(line) }
+      for at, line in typed {
+        // Just the lines so far have lost their marks.
+        invariant every other: Size {
+          marks.get(other) == if typed[..at].has(other) { none } else { (old marks).get(other) }
+        }
+
+        marks.swap_remove(line)
+      }
     }
   }
 
