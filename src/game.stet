@@ -71,20 +71,21 @@ pub fn Game.answer(edit self, line: Str) -> Text {
   }
 
   // The marks are those that the player has made, and that still fit the chart.
-  claim identical(@notebook.marks, old @notebook.marks) or match asked {
-    some(:mark(lines, name)) => is_placed(
-      @notebook.marks,
-      old @notebook.marks,
-      @notebook.chart,
-      @notebook.transcript,
-      lines,
-      name,
-    )
-    some(:unmark(lines)) => is_rubbed_out(@notebook.marks, old @notebook.marks, lines)
-    some(:draw(_)) =>
-      are_kept(@notebook.marks, old @notebook.marks, @notebook.chart, @notebook.transcript)
-    else => false
+  spec before = old @notebook.marks
+  claim if asked is some(:mark(lines, name)) {
+    identical(@notebook.marks, before)
+      or is_placed(@notebook.marks, before, @notebook.chart, @notebook.transcript, lines, name)
   }
+
+  claim if asked is some(:unmark(lines)) {
+    identical(@notebook.marks, before) or is_rubbed_out(@notebook.marks, before, lines)
+  }
+
+  claim if asked is some(:draw(_)) {
+    are_kept(@notebook.marks, before, @notebook.chart, @notebook.transcript)
+  }
+
+  claim asked is some(:mark(_, _) | :unmark(_) | :draw(_)) or identical(@notebook.marks, before)
 
   // Marking changes nothing but the marks.
   claim if asked is some(:mark(_, _) | :unmark(_)) {
@@ -175,6 +176,13 @@ pub fn Game.answer(edit self, line: Str) -> Text {
   command = Command.parse(line) catch mistake { return mistake.message() }
   was_clash = @notebook.is_clash()
   reply = @obey(command)
+
+  // Without this step, the claim on marking takes a long search.
+  prove if command is :mark(lines, name) {
+    identical(@notebook.marks, before)
+      or is_placed(@notebook.marks, before, @notebook.chart, @notebook.transcript, lines, name)
+  }
+
   if @notebook.is_clash() and not was_clash { "{reply}\n{views.clash_warning}" } else { reply }
 }
 

@@ -47,6 +47,7 @@ pub spec fn is_placed(
   lines: Lines,
   name: Text,
 ) -> Bool {
+  opaque
   every line: Size {
     marks.get(line)
       == if is_chosen(line, lines, name, before, chart, transcript) {
@@ -58,6 +59,7 @@ pub spec fn is_placed(
 }
 
 pub spec fn is_rubbed_out(marks: Marks, before: Marks, lines: Lines) -> Bool {
+  opaque
   every line: Size {
     marks.get(line)
       == if lines is :listed(typed) and not typed.has(line) { before.get(line) } else { none }
@@ -66,6 +68,7 @@ pub spec fn is_rubbed_out(marks: Marks, before: Marks, lines: Lines) -> Bool {
 
 // Just the marks that still fit the chart are left.
 pub spec fn are_kept(marks: Marks, before: Marks, chart: Chart, transcript: Transcript) -> Bool {
+  opaque
   every line: Size {
     marks.get(line)
       == if before.get(line) is some(name) and fits(chart, transcript, line, name) {

@@ -130,7 +130,7 @@ pub spec fn Notebook.has_filled(self, before: Notebook) -> Bool {
 }
 
 pub fn Notebook.fill(edit self) -> Text {
-  claim @has_filled(old self)
+  claim @has_filled(old self) and identical(@marks, old @marks)
   claim if (old self).is_clash() { result == @deduce() }
 
   if @is_clash() { return @deduce() }
