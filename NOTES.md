@@ -1,7 +1,11 @@
 # Notes
 
 ## Open questions about the spec
-None.
+- **Should `undo` take back a remark?** Its ticket says "the latest line that changed anything", and
+  a remark moves the robot. But SPEC.md gives no way to reset the robot, and rule 4 forbids it. So
+  `undo` passes over remarks, and takes back the latest change to the chart or marks, even one from
+  before them. If there's none, it says `Nothing to undo.` It could instead stop at a remark, but
+  then a slip couldn't be taken back once a remark had shown it up.
 
 ## Rules that must always hold
 1. My chart wins if it behaves exactly like the robot, whatever I call its moods, and never
@@ -20,6 +24,8 @@ None.
     there's no explanation.
 12. What it deduces comes only from my transcript, chart and marks, and never from the robot's secret.
 13. Marks never decide whether a chart wins, or which run exposes it.
+14. After an `undo`, my chart and marks are exactly as they were before the line that it names.
+15. An `undo` never lowers the number of tests or hints that a win reports.
 
 ## Other rules
 - A robot with N moods has N / 2 + 1 faces, rounded down. In no mood do all three remarks lead to
@@ -47,7 +53,8 @@ None.
   the transcript as `chart` does, if there are any.
 - A test doesn't show the face that the robot would really wear. The player has to say the run.
 - Remarks, tests and hints are unlimited, and a win reports how many were used. `apart`, `mark`,
-  `deduce` and `fill` are free, and so is a test of a chart that lacks the robot's present face.
+  `deduce`, `fill` and `undo` are free, and so is a test of a chart that lacks the robot's present
+  face.
 - `hint` is for the robot's lookalike moods, and `apart` is for two moods on the chart.
 - For `apart`, blanks don't count once a run has led both moods to the same drawn mood. Two blank
   arrows aren't the same mood, since finishing a chart may add moods to it.
@@ -68,6 +75,10 @@ None.
 - A clash is reported at the first line where the transcript and marks up to it have no explanation.
   Its list has marks in line order, then arrows in the chart's order, and none can be left out. It
   needn't be the shortest such list.
+- To `undo`, an arrow to an undrawn mood isn't the same as `?`, since `chart` shows its name. So
+  swapping one for the other is a change, and so is erasing a name that only arrows have.
+- `undo` quotes a line with its own case, abbreviations and zeros. It doesn't say which marks went
+  or came back.
 - The robot's own names for its moods stay secret until a win or `reveal`. A hint points to a line
   of the transcript instead.
 - The seed is printed as the game starts, even though a second run can then question the same robot
