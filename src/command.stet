@@ -17,6 +17,7 @@ pub type Command =
   | unmark(Lines)
   | deduce
   | fill
+  | undo
   | apart(Pair)
   | hint
   | test_chart
@@ -43,9 +44,16 @@ pub fn Mistake.message(self) -> Text {
   }
 }
 
+// Words get printed back, so they mustn't be able to steer the terminal.
+fn words_in(line: Str) -> List<Text> {
+  line.words().map(word => printf.replace_control_chars(word))
+}
+
+// Returns the line as it's printed back, with single spaces between its words.
+pub fn quote(line: Str) -> Text { words_in(line).join(" ") }
+
 pub fn Command.parse(line: Str) -> Command {
-  // Words get printed back, so they mustn't be able to steer the terminal.
-  words = line.words().map(word => printf.replace_control_chars(word))
+  words = words_in(line)
   first = words.first() else return :nothing
   if parse_run(words) is some(run) { return :tell(run) }
 
@@ -61,6 +69,7 @@ pub fn Command.parse(line: Str) -> Command {
     "mark" => parse_mark(words[1..])
     "deduce" => alone(words, :deduce)
     "fill" => alone(words, :fill)
+    "undo" => alone(words, :undo)
     "apart" => {
       [_, left, right] = words else fail Mistake.usage("apart NAME NAME")
       :apart(Pair { left: parse_name(left), right: parse_name(right) })
@@ -70,7 +79,7 @@ pub fn Command.parse(line: Str) -> Command {
     "reveal" => alone(words, :give_up)
     "help" | "?" => :help
     "quit" | "exit" => alone(words, :quit)
-    else => fail Mistake.unknown(words.join(" "))
+    else => fail Mistake.unknown(quote(line))
   }
 }
 

@@ -1,10 +1,11 @@
 // One game, which answers each of the player's lines with some text.
 part secrecy
 
-import ./command { Command }
+import ./command { Command, quote }
 import ./compare { Comparison }
 import ./drawing
 import ./hints { Hint }
+import ./history { History }
 import ./judge { Flaw, are_right, behaves_like, judge, true_face }
 import ./marks { are_kept, is_placed, is_rubbed_out }
 import ./notebook { Notebook }
@@ -17,6 +18,7 @@ pub type Status = playing | won | left
 pub unique type Game {
   robot: Robot,
   notebook: Notebook,
+  history: History = History.new(),
   test_count: Size = 0,
   hint_count: Size = 0,
   pub readonly status: Status = :playing,
@@ -63,10 +65,11 @@ pub fn Game.answer(edit self, line: Str) -> Text {
     @notebook.transcript.remarks() == old @notebook.transcript.remarks() + run
   }
 
-  // The chart is what the player has drawn, or has asked to have filled in.
+  // The chart is what the player has drawn, or has asked to have filled in or put back.
   claim match asked {
     some(:draw(change)) => drawing.is_made(change, old @notebook.chart, @notebook.chart)
     some(:fill) => @notebook.has_filled(old @notebook)
+    some(:undo) => identical(@notebook.chart, @history.chart)
     else => identical(@notebook.chart, old @notebook.chart)
   }
 
@@ -85,7 +88,9 @@ pub fn Game.answer(edit self, line: Str) -> Text {
     are_kept(@notebook.marks, before, @notebook.chart, @notebook.transcript)
   }
 
-  claim asked is some(:mark(_, _) | :unmark(_) | :draw(_)) or identical(@notebook.marks, before)
+  claim if asked is some(:undo) { identical(@notebook.marks, @history.marks) }
+  claim asked is some(:mark(_, _) | :unmark(_) | :draw(_) | :undo)
+    or identical(@notebook.marks, before)
 
   // Marking changes nothing but the marks.
   claim if asked is some(:mark(_, _) | :unmark(_)) {
@@ -175,7 +180,7 @@ pub fn Game.answer(edit self, line: Str) -> Text {
 
   command = Command.parse(line) catch mistake { return mistake.message() }
   was_clash = @notebook.is_clash()
-  reply = @obey(command)
+  reply = @obey(command, line)
 
   // Without this step, the claim on marking takes a long search.
   prove if command is :mark(lines, name) {
@@ -186,8 +191,8 @@ pub fn Game.answer(edit self, line: Str) -> Text {
   if @notebook.is_clash() and not was_clash { "{reply}\n{views.clash_warning}" } else { reply }
 }
 
-fn Game.obey(edit self, command: Command) -> Text {
-  match command {
+fn Game.obey(edit self, command: Command, line: Str) -> Text {
+  reply: Text = match command {
     :nothing => ""
     :tell(run) => @notebook.record(@robot.listen(run))
     :draw(change) => @notebook.draw(change)
@@ -197,6 +202,7 @@ fn Game.obey(edit self, command: Command) -> Text {
     :unmark(lines) => @notebook.unmark(lines)
     :deduce => @notebook.deduce()
     :fill => @notebook.fill()
+    :undo => @undo()
     :apart(moods) => @notebook.tell_apart(moods)
     :hint => {
       @hint_count += 1
@@ -213,6 +219,19 @@ fn Game.obey(edit self, command: Command) -> Text {
       "The robot waves goodbye with all three eyebrows."
     }
   }
+
+  // Remarks are left out, since taking one back would reset the robot.
+  if command is :draw(_) | :mark(_, _) | :unmark(_) | :fill {
+    @history.note(quote(line), @notebook.chart, @notebook.marks)
+  }
+
+  reply
+}
+
+fn Game.undo(edit self) -> Text {
+  line = @history.take_back() else return views.nothing_to_undo
+  @notebook.restore(@history.chart, @history.marks)
+  views.took_back(line)
 }
 
 fn Game.test_chart(edit self) -> Text {

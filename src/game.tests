@@ -33,6 +33,7 @@ test "help lists each command" {
     "mood",
     "arrow",
     "erase",
+    "undo",
     "chart",
     "mark",
     "deduce",

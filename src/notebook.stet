@@ -141,6 +141,14 @@ pub fn Notebook.fill(edit self) -> Text {
   views.filled(@chart, changed)
 }
 
+// Puts back an earlier chart and marks, which are read against the transcript as it is now.
+pub fn Notebook.restore(edit self, take chart: Chart, take marks: Marks) {
+  @chart = chart
+  @marks = marks
+  @readings = trail.follow(@chart, @transcript)
+  @groups = deduction.watch(@chart, @transcript, @marks)
+}
+
 pub fn Notebook.log(self) -> Text {
   claim if not @marks.is_empty() {
     any deduced: List<Text?> {

@@ -5,6 +5,7 @@ part of game
 // All that the player knows of a game.
 spec fn look_the_same(first: Game, second: Game) -> Bool {
   identical(first.notebook, second.notebook)
+    and identical(first.history, second.history)
     and first.test_count == second.test_count
     and first.hint_count == second.hint_count
     and first.status == second.status

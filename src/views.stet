@@ -43,6 +43,7 @@ pub const help = """
     arrow calm bad glum    draw where a remark leads from a mood (? for blank)
     mood calm /^\\ A B C    draw a mood with its arrows for good, bad and joke
     erase calm             rub out a mood, and the arrows to it
+    undo                   take back the latest change to your chart or marks
     chart                  show your chart
 
   Guessing
@@ -182,6 +183,10 @@ pub fn filled(chart: Chart, rows: [Size]) -> Text {
   if rows.is_empty() { return nothing_follows }
   rows.map(row => drawn(chart, chart.moods.key_at(row))).join("\n")
 }
+
+pub fn took_back(line: Str) -> Text { "Took back: {line}" }
+
+pub const nothing_to_undo = "Nothing to undo."
 
 pub const clash_warning = "Your marks now clash. Type deduce to see how."
 
