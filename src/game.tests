@@ -400,6 +400,7 @@ type Move =
   | mark(line: EarlyLine, SmallName)
   | deduce
   | fill
+  | undo
   | chart
   | log
   | noise(Text)
@@ -414,6 +415,7 @@ fn Move.line(self) -> Text {
     :mark(line, mood) => "mark {line} {mood.name}"
     :deduce => "deduce"
     :fill => "fill"
+    :undo => "undo"
     :chart => "chart"
     :log => "log"
     :noise(text) => "mood {text}"

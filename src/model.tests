@@ -40,12 +40,16 @@ pub fn Sheet.finished(self) -> Sheet {
   Sheet { rows: rows + added }
 }
 
+// A whole copy of the chart and marks, from before a line that changed them.
+pub data Earlier { line: Text, chart: Sheet, marks: Map<Int, Text> }
+
 pub data Model {
   secret: Sheet,
   moods: List<Text>,  // The robot's mood at each line.
   remarks: List<Remark> = [],
   chart: Sheet = Sheet {},
   marks: Map<Int, Text> = Map(),
+  earlier: List<Earlier> = [],
   test_count: Int = 0,
   hint_count: Int = 0,
   is_won: Bool = false,

@@ -14,6 +14,7 @@ pub type Move =
   | mark(lines: List<Int>?, name: Text)  // With no lines, it says all.
   | deduce
   | fill
+  | undo
   | help
   | blank
   | mistake(Text)
@@ -34,6 +35,7 @@ pub fn Move.line(self) -> Text {
     :mark(some(lines), name) => "mark {lines.map(line => "{line}").join(" ")} {name}"
     :deduce => "deduce"
     :fill => "fill"
+    :undo => "undo"
     :help => "help"
     :blank => " "
     :mistake(line) => line
@@ -99,6 +101,17 @@ pub fn random_moves(secret: Sheet, seed: Int, count: Size) -> List<Move> {
   }
 
   moves
+}
+
+// Scatters undos among the moves, often several in a row.
+pub fn with_undos(moves: [Move], seed: Int) -> List<Move> {
+  var rng = random.new(seed), mixed = List<Move>()
+  for move in moves {
+    mixed.push(move)
+    if rng.below(8) == 0 { mixed += List.filled(1 + rng.below(3), Move.undo) }
+  }
+
+  mixed
 }
 
 // A player who guesses at a transcript that's short enough to list all of its explanations. Each

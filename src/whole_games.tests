@@ -2,9 +2,10 @@
 import ./command { Command }
 import ./factory { MoodCount }
 import ./game { Game }
-import ./model { Contrast, Model, Row, Sheet, contrast }
-import ./player { Move, guessing_moves, random_moves, right_moves }
+import ./model { Contrast, Earlier, Model, Row, Sheet, contrast }
+import ./player { Move, guessing_moves, random_moves, right_moves, with_undos }
 import ./remark { Remark }
+import ./robot { Robot }
 import ./samples { all_runs }
 import ./small_talk
 import ./views
@@ -169,6 +170,13 @@ fn fill(edit model: Model, reply: [Text]) -> List<Text> {
   if changed.is_empty() { [nothing_follows] } else { changed.map(row => drawn(row)) }
 }
 
+fn undo(edit model: Model) -> Text {
+  earlier = model.earlier.pop() else return "Nothing to undo."
+  model.chart = earlier.chart
+  model.marks = earlier.marks
+  "Took back: {earlier.line}"
+}
+
 // Several runs may be right, so the model reads the one on this line of the reply, and checks it.
 fn run_at(reply: [Text], at: Int) -> List<Remark> {
   line = reply.get(at) else panic("a run is missing from {reply}")
@@ -313,9 +321,15 @@ fn defeat(model: Model, reply: [Text]) -> List<Text> {
 fn due_reply(edit model: Model, move: Move, reply: [Text]) -> List<Text> {
   before = model
   var lines = make(edit model, move, reply)
-  stale = model.marks.filter((_, name) => model.chart.face(name) != before.chart.face(name))
-  model.marks.retain((line, _) => not stale.has(line))
-  if not stale.is_empty() { lines.push(rubbed_out(stale.size)) }
+  if move is not :undo {
+    stale = model.marks.filter((_, name) => model.chart.face(name) != before.chart.face(name))
+    model.marks.retain((line, _) => not stale.has(line))
+    if not stale.is_empty() { lines.push(rubbed_out(stale.size)) }
+    if model.chart != before.chart or model.marks != before.marks {
+      model.earlier.push(Earlier { line: move.line(), chart: before.chart, marks: before.marks })
+    }
+  }
+
   if is_clash(model) and not is_clash(before) {
     lines.push("Your marks now clash. Type deduce to see how.")
   }
@@ -350,6 +364,7 @@ fn make(edit model: Model, move: Move, reply: [Text]) -> List<Text> {
     :mark(lines, name) => [mark(edit model, lines, name)]
     :deduce => deduce(model, reply)
     :fill => fill(edit model, reply)
+    :undo => [undo(edit model)]
     :help => squeezed(views.help)
     :blank => []
     :mistake(line) => {
@@ -386,8 +401,12 @@ test "any game agrees with the model" (mood_count: MoodCount, seed: Int) { play(
 
 fn play_with_marks(mood_count: MoodCount, seed: Int) {
   robot = factory.build(mood_count, seed)
+  play_moves(robot, guessing_moves(Model.new(robot), seed, 60))
+}
+
+fn play_moves(robot: Robot, moves: [Move]) {
   var model = Model.new(robot), game = Game.new(robot)
-  for move in guessing_moves(model, seed, 60) {
+  for move in moves {
     reply = squeezed(game.answer(move.line()))
     expect reply == due_reply(edit model, move, reply)
     expect game.status == if model.is_won { :won } else { :playing }
@@ -398,6 +417,20 @@ fn play_with_marks(mood_count: MoodCount, seed: Int) {
 test "games with marks agree with the model" { play_with_marks(each(3..=5), each(0..8)) }
 
 test "any game with marks agrees with the model" (seed: Int) { play_with_marks(each(3, 4), seed) }
+
+test "any game with undos agrees with the model, up to its win" (mood_count: MoodCount, seed: Int) {
+  robot = factory.build(mood_count, seed)
+  secret = Model.new(robot).secret
+  moves = with_undos(random_moves(secret, seed, 40), seed)
+  play_moves(robot, moves + right_moves(secret) + [:test_chart])
+}
+
+test "any game with marks and undos agrees with the model" (seed: Int) {
+  robot = factory.build(each(3, 4), seed)
+  var moves = with_undos(guessing_moves(Model.new(robot), seed, 40), seed)
+  for _ in 0..30 { moves += [:undo, :chart, :log] }
+  play_moves(robot, moves)
+}
 
 // With few names and faces, runs often lead two moods to the same one. The last name isn't drawn.
 type Name = a | b | c | d | undrawn
