@@ -25,6 +25,25 @@ pub fn Mood.set_arrow(edit self, remark: Remark, take target: Text?) {
 // The moods are kept by name, in the order that they were drawn.
 pub data Chart { moods: Map<Text, Mood> = Map() }
 
+// Unlike `==`, this minds the order of the rows.
+pub spec fn Chart.has_rows_of(self, other: Chart) -> Bool {
+  identical(@moods.entry_list(), other.moods.entry_list())
+}
+
+pub fn Chart.is_same_as(self, other: Chart) -> Bool {
+  claim result == @has_rows_of(other)
+
+  if @moods.size != other.moods.size { return false }
+  for row in 0..@moods.size {
+    if @moods.key_at(row) != other.moods.key_at(row)
+        or @moods.value_at(row) != other.moods.value_at(row) {
+      return false
+    }
+  }
+
+  true
+}
+
 pub fn Chart.face(self, name: Str) -> Face? { @moods.get(name)?.face }
 
 // Returns the mood that a remark leads to. An arrow to a mood that isn't drawn yet counts as blank.

@@ -5,10 +5,11 @@ import ./command { Command, quote }
 import ./compare { Comparison }
 import ./drawing
 import ./hints { Hint }
-import ./history { History }
+import ./history { History, still_fits }
 import ./judge { Flaw, are_right, behaves_like, judge, true_face }
 import ./marks { are_kept, is_placed, is_rubbed_out }
 import ./notebook { Notebook }
+import ./remark { Remark }
 import ./robot { Robot }
 import ./views
 
@@ -25,6 +26,10 @@ pub unique type Game {
 }
   // The transcript has each remark that has moved the robot, and the face that it then wore.
   claim @robot.has_shown(@notebook.transcript)
+  // No change to the chart or marks is missing from the history.
+  claim @history.chart.has_rows_of(@notebook.chart) and @history.marks == @notebook.marks
+  // Marks that are put back still fit, since the transcript only grows.
+  claim @history.fits(@notebook.transcript)
   // The robot's rules never change, and nothing undoes what it has been through.
   claim every method {
     identical(@robot.secret, old @robot.secret) and (old @robot.path).is_prefix_of(@robot.path)
@@ -32,6 +37,8 @@ pub unique type Game {
 
 pub fn Game.new(take robot: Robot) -> Game {
   require robot.path.size == 1  // Anything that it had heard would be missing from the transcript.
+
+  claim result.history.past.is_empty()
 
   notebook = Notebook.new(robot.face())
   Game { robot, notebook }
@@ -65,11 +72,11 @@ pub fn Game.answer(edit self, line: Str) -> Text {
     @notebook.transcript.remarks() == old @notebook.transcript.remarks() + run
   }
 
-  // The chart is what the player has drawn, or has asked to have filled in or put back.
+  // The chart is what the player has drawn, or has asked to have filled in. Undo is below.
   claim match asked {
     some(:draw(change)) => drawing.is_made(change, old @notebook.chart, @notebook.chart)
     some(:fill) => @notebook.has_filled(old @notebook)
-    some(:undo) => identical(@notebook.chart, @history.chart)
+    some(:undo) => true
     else => identical(@notebook.chart, old @notebook.chart)
   }
 
@@ -88,7 +95,6 @@ pub fn Game.answer(edit self, line: Str) -> Text {
     are_kept(@notebook.marks, before, @notebook.chart, @notebook.transcript)
   }
 
-  claim if asked is some(:undo) { identical(@notebook.marks, @history.marks) }
   claim asked is some(:mark(_, _) | :unmark(_) | :draw(_) | :undo)
     or identical(@notebook.marks, before)
 
@@ -97,6 +103,36 @@ pub fn Game.answer(edit self, line: Str) -> Text {
     identical(@notebook.transcript, old @notebook.transcript)
       and identical(@notebook.readings, old @notebook.readings)
   }
+
+  // A line can be taken back just if it changed the chart or marks.
+  claim if asked is some(:draw(_) | :mark(_, _) | :unmark(_) | :fill) {
+    @history.has_noted(old @history, quote(line), @notebook.chart, @notebook.marks)
+  } else {
+    asked is some(:undo) or identical(@history, old @history)
+  }
+
+  // An undo puts back the chart and marks from before the latest such line, and names it.
+  spec past = old @history.past
+  claim if asked is some(:undo) and past.last() is some(version) {
+    version.has(@notebook.chart, @notebook.marks)
+      and identical(@history.past, past[..past.size - 1])
+  }
+
+  claim if asked is some(:undo) and past.last() is some(version) {
+    result
+      == if @notebook.is_clash() and not (old @notebook).is_clash() {
+        views.with_clash_warning(views.took_back(version.line))
+      } else {
+        views.took_back(version.line)
+      }
+  }
+
+  claim if asked is some(:undo) and past.is_empty() {
+    identical(self, old self) and result == views.nothing_to_undo
+  }
+
+  // It never unsays a remark.
+  claim if asked is some(:undo) { identical(@notebook.transcript, old @notebook.transcript) }
 
   // These replies are the notebook's, whose claims say that they give just what follows.
   claim if asked is some(:deduce) { result == @notebook.deduce() }
@@ -188,13 +224,13 @@ pub fn Game.answer(edit self, line: Str) -> Text {
       or is_placed(@notebook.marks, before, @notebook.chart, @notebook.transcript, lines, name)
   }
 
-  if @notebook.is_clash() and not was_clash { "{reply}\n{views.clash_warning}" } else { reply }
+  if @notebook.is_clash() and not was_clash { views.with_clash_warning(reply) } else { reply }
 }
 
 fn Game.obey(edit self, command: Command, line: Str) -> Text {
   reply: Text = match command {
     :nothing => ""
-    :tell(run) => @notebook.record(@robot.listen(run))
+    :tell(run) => @tell(run)
     :draw(change) => @notebook.draw(change)
     :chart => views.chart_report(@notebook.chart, @notebook.readings)
     :log => @notebook.log()
@@ -225,6 +261,12 @@ fn Game.obey(edit self, command: Command, line: Str) -> Text {
     @history.note(quote(line), @notebook.chart, @notebook.marks)
   }
 
+  reply
+}
+
+fn Game.tell(edit self, run: [Remark]) -> Text {
+  reply = @notebook.record(@robot.listen(run))
+  proof still_fits(@history, old @notebook.transcript, @notebook.transcript)
   reply
 }
 

@@ -143,6 +143,8 @@ pub fn Notebook.fill(edit self) -> Text {
 
 // Puts back an earlier chart and marks, which are read against the transcript as it is now.
 pub fn Notebook.restore(edit self, take chart: Chart, take marks: Marks) {
+  proved require are_fitting(marks, chart, @transcript)
+
   @chart = chart
   @marks = marks
   @readings = trail.follow(@chart, @transcript)

@@ -190,6 +190,8 @@ pub const nothing_to_undo = "Nothing to undo."
 
 pub const clash_warning = "Your marks now clash. Type deduce to see how."
 
+pub fn with_clash_warning(reply: Str) -> Text { "{reply}\n{clash_warning}" }
+
 pub fn clash(chart: Chart, found: Clash) -> Text {
   var lines: List<Text> = ["By line {found.line}, these can't all be right:"]
   for guess in found.guesses {
