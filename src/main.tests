@@ -83,8 +83,11 @@ test "bad options are refused" with scenarios {
 const readme: [u8] = embed "../README.md"
 
 test "the games in README.md play as they're shown there" with scenarios {
-  (opening, last_command) =
-    each(("where `>` marks what's typed", "test"), ("another game with `--seed 7`", "deduce"))
+  (opening, last_command) = each(
+    ("where `>` marks what's typed", "test"),
+    ("another game with `--seed 7`", "deduce"),
+    ("a third game with `--seed 7`", "log"),
+  )
   (_, some(rest)) =
     readme.utf8_lossy().cut_text("{opening}:\n\n") else panic("README.md shows a game")
   var typed = "", shown = ""
