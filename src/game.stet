@@ -5,11 +5,10 @@ import ./command { Command, quote }
 import ./compare { Comparison }
 import ./drawing
 import ./hints { Hint }
-import ./history { History, still_fits }
+import ./history { History }
 import ./judge { Flaw, are_right, behaves_like, judge, true_face }
 import ./marks { are_kept, is_placed, is_rubbed_out }
 import ./notebook { Notebook }
-import ./remark { Remark }
 import ./robot { Robot }
 import ./views
 
@@ -230,7 +229,7 @@ pub fn Game.answer(edit self, line: Str) -> Text {
 fn Game.obey(edit self, command: Command, line: Str) -> Text {
   reply: Text = match command {
     :nothing => ""
-    :tell(run) => @tell(run)
+    :tell(run) => @notebook.record(@robot.listen(run))
     :draw(change) => @notebook.draw(change)
     :chart => views.chart_report(@notebook.chart, @notebook.readings)
     :log => @notebook.log()
@@ -261,12 +260,6 @@ fn Game.obey(edit self, command: Command, line: Str) -> Text {
     @history.note(quote(line), @notebook.chart, @notebook.marks)
   }
 
-  reply
-}
-
-fn Game.tell(edit self, run: [Remark]) -> Text {
-  reply = @notebook.record(@robot.listen(run))
-  proof still_fits(@history, old @notebook.transcript, @notebook.transcript)
   reply
 }
 

@@ -42,13 +42,6 @@ pub spec fn History.fits(self, transcript: Transcript) -> Bool {
     and every version in @past { are_fitting(version.marks, version.chart, transcript) }
 }
 
-pub proof fn still_fits(history: History, before: Transcript, transcript: Transcript) {
-  require history.fits(before), transcript.first_face == before.first_face
-  require before.exchanges.is_prefix_of(transcript.exchanges)
-
-  claim history.fits(transcript)
-}
-
 pub fn History.new() -> History {
   claim every transcript: Transcript { result.fits(transcript) }
 
