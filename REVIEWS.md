@@ -35,3 +35,43 @@ These all do as NOTES.md says, but could hurt a player. The first matters most. 
    right four moods, and type `mark 0 wrong`, `bad` and `test`. It wins, though the marks clash.
 5. **The printed seed gives the answer away.** `reveal` in a second run shows a chart that wins the
    first, with no hint counted.
+
+## 2027-01-07, at 6508fcf, a second look where the first didn't
+**No bug found.**
+
+### What was tried
+- 600 games, 100 at each size, by a player that goes only by the replies. It marks its guesses, uses
+  `fill`, and says the runs that `test` and `hint` give. It won them all, in 39 tests at most, and
+  each run that came with a face did as its reply said.
+- 13,500 hints, for the mood and lookalike that they pick, the "last seen" line, and naming no mood.
+  900 wins with the robot's own names shuffled and a second name for each mood, for how the names
+  are matched, and how `chart` lines up wide and combining characters.
+- Every Unicode character in a name, through `mood`, `chart` and `undo`. Each is kept or refused.
+- The 15 cases of the two earlier tickets, from the history, and this ticket's 8. All match exactly.
+- A player who is idle for 11 minutes, and a pager that stalls as long. Suspending, resizing, hanging
+  up, Ctrl-D in mid-line, a non-blocking terminal, a socket, closed input or output, and output
+  that's appended to the input file. 300 random games were met again by their printed options.
+- The marks ticket's limit of a second for each reply at 1,000 marked lines, with wrong marks, a mood
+  for each line, and one remark repeated. The slowest reply took 0.24 s.
+
+### For the owner to decide
+These are new, and none breaks a rule in NOTES.md, but each could mislead a player. The first matters
+most. Each uses `--seed 7`.
+
+1. **A right arrow can be blamed.** Type `mood a -~- a ? ?` and `bad joke good`. The reply says `Your
+   chart didn't expect that face`, and `chart` says that it disagrees at line 3. But the one arrow
+   is right. The robot was in a lookalike that isn't drawn yet, and after a blank the game takes it
+   to be in a drawn one. Nothing says that a mood may be missing, so a player may rub the arrow out.
+2. **A clash can last unseen.** Type `good bad joke good joke bad`, `mood calm -~-`, `mark all calm`
+   and `deduce`, which blames lines 0 and 3. `mark 3 ?` then says just `Rubbed out 1 mark.`, as it
+   would if that had ended the clash, and `log` doesn't mention one. Lines 1 and 5 still clash, which
+   only `deduce` or `fill` will say.
+3. **Saying a test's run may show nothing wrong.** Type `mood a -~- a a a`, `mood b -~- a c c`,
+   `mood c --- a a a` and `test`, which gives `bad` from a and `joke` from b. Say either, or both in
+   that order, and the chart expects every face, since each run only rules out its own mood. The
+   reply doesn't say that the other run is stale once one is said. It takes a second counted test to
+   get a run that the chart fails.
+4. **Commas between arrows become part of the names.** `mood a -~- a, b, a` replies
+   `good -> a,   bad -> b,   joke -> a`, which reads like a list, but `a,` and `b,` are undrawn moods.
+   A right chart that's typed this way loses a counted test, with "has no answer for this run". The
+   same goes for `A` in place of `a`. `test` doesn't name the undrawn moods, though `chart` does.
