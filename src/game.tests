@@ -226,6 +226,63 @@ test "a lost test names every line that chart does" {
     """
 }
 
+fn lookalike_line(drawn_count: Int) -> Text {
+  "A missing lookalike may be to blame: the robot has 4 moods, and your chart has {drawn_count}."
+}
+
+test "a disagreement may be blamed on a lookalike, while the chart has too few moods" {
+  var game = game_with_seed_7()
+  expect game.play(["mood a -~- a ? ?", "bad joke good"]) == """
+       1  bad   ---  "A goose has taken my parking space."
+       2  joke  -~-  "I said her eyebrows were too high. She looked surprised."
+       3  good  ---  "The cat came back, and brought a friend."
+                Your chart didn't expect that face.
+    {lookalike_line(1)}
+    No mood on your chart wears the robot's present face.
+    """
+  expect game.answer("chart") == """
+    mood  face  good  bad  joke
+    a     -~-   a     ?    ?
+    It disagrees with the transcript at line 3.
+    {lookalike_line(1)}
+    No mood on your chart wears the robot's present face.
+    """
+  expect game.answer("log").ends_with("   3  good  ---   ? (unexpected)")
+  expect game.play(["mood p ---", "test"]) == """
+    Not yet. From p, your chart predicts nothing wrong, but has no answer for this run:
+      good
+    Your chart disagrees with the transcript at line 3.
+    {lookalike_line(2)}
+    """
+  expect game.play(["mood g ~~~", "mood w -~-", "chart"]) == """
+    mood  face  good  bad  joke
+    a     -~-   a     ?    ?
+    p     ---   ?     ?    ?
+    g     ~~~   ?     ?    ?
+    w     -~-   ?     ?    ?
+    By your chart, the robot is now p.
+    """
+}
+
+test "a line of remarks blames a lookalike once, and goes only by the two counts" {
+  var game = game_with_seed_7()
+  expect game.play(["mood a -~- a a a", "mood b --- b b b", "mood c ~~~", "bad joke good"]) == """
+       1  bad   ---  "A goose has taken my parking space."
+                Your chart didn't expect that face.
+       2  joke  -~-  "I said her eyebrows were too high. She looked surprised."
+                Your chart didn't expect that face.
+       3  good  ---  "The cat came back, and brought a friend."
+                Your chart didn't expect that face.
+    {lookalike_line(3)}
+    By your chart, the robot is now b.
+    """
+  expect game.play(["mood d ^^^", "good"]) == """
+       4  good  ~~~  "Tomorrow's meeting is canceled."
+                Your chart didn't expect that face.
+    By your chart, the robot is now c.
+    """
+}
+
 test "a chart without the present face isn't charged for a test" {
   var game = new_game()
   expect game.play(["mood a ~~~ a a a", "test"])
