@@ -364,6 +364,25 @@ fn Game.copy_secret(edit self) {
   }
 }
 
+test "a chart whose arrows are all right is never blamed without a word on what it lacks" (
+  mood_count: MoodCount,
+  seed: Int,
+  is_missing: [Bool; 8],
+  runs: List<List<Remark>>,
+) {
+  var game = Game.new(factory.build(mood_count, seed))
+  game.copy_secret()
+  for at, name in game.robot.secret.moods.keys() {
+    if is_missing[at] { _ = game.answer("erase my-{name}") }
+  }
+
+  for line in runs.map(run => spell(run)) + ["chart", "test"] {
+    reply = game.answer(line)
+    is_blamed = reply.contains("didn't expect") or reply.contains("disagrees")
+    expect reply.contains("A missing lookalike may be to blame") == is_blamed
+  }
+}
+
 test "the robot's own chart wins, after any conversation" (
   mood_count: MoodCount,
   seed: Int,

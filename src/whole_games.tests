@@ -21,15 +21,26 @@ fn whereabouts(model: Model) -> Text {
   "By your chart, the robot is now {model.possible().join(" or ")}."
 }
 
+// Returns the line that goes with a disagreement, if the chart has too few moods.
+fn missing_lookalike(model: Model) -> List<Text> {
+  (needed, drawn_count) = (model.secret.rows.size, model.chart.rows.size)
+  if drawn_count >= needed { return [] }
+  counts = "the robot has {needed} moods, and your chart has {drawn_count}"
+  ["A missing lookalike may be to blame: {counts}."]
+}
+
+const unexpected = "Your chart didn't expect that face."
+
 fn say(edit model: Model, run: [Remark]) -> List<Text> {
   var lines = List<Text>()
   for remark in run {
     model.hear(remark)
     line = model.remarks.size
     lines.push("{line} {remark.name} {model.face_at(line)} \"{small_talk.wording(remark, line)}\"")
-    if model.notes()[line].is_unexpected { lines.push("Your chart didn't expect that face.") }
+    if model.notes()[line].is_unexpected { lines.push(unexpected) }
   }
 
+  if lines.has(unexpected) { lines += missing_lookalike(model) }
   if not model.chart.rows.is_empty() { lines.push(whereabouts(model)) }
   lines
 }
@@ -45,7 +56,7 @@ fn table_of(rows: [Row]) -> List<Text> {
   ["mood face good bad joke"] + rows.map(row => "{row.name} {row.face} {row.arrows.join(" ")}")
 }
 
-// Returns the line that lists the disagreements, if there are any.
+// Returns the lines on the disagreements, if there are any.
 fn disagreements(model: Model, subject: Str) -> List<Text> {
   var surprises = List<Text>()
   for line, note in model.notes() {
@@ -55,6 +66,7 @@ fn disagreements(model: Model, subject: Str) -> List<Text> {
   if surprises.is_empty() { return [] }
   plural = if surprises.size > 1 { "s" } else { "" }
   ["{subject} disagrees with the transcript at line{plural} {surprises.join(", ")}."]
+    + missing_lookalike(model)
 }
 
 fn chart_report(model: Model) -> List<Text> {
