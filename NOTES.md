@@ -26,6 +26,8 @@
 13. Marks never decide whether a chart wins, or which run exposes it.
 14. After an `undo`, my chart and marks are exactly as they were before the line that it names.
 15. An `undo` never lowers the number of tests or hints that a win reports.
+16. The lines that explain a reply, such as the one on a missing lookalike, tell me nothing of the
+    robot that the welcome and transcript haven't.
 
 ## Other rules
 - A robot with N moods has N / 2 + 1 faces, rounded down. In no mood do all three remarks lead to
@@ -50,7 +52,9 @@
 - A chart can't win while a blank can be reached, but a blank predicts nothing. So a run exposes a
   chart only by making it predict the wrong face.
 - If a test counts and is lost, its reply ends with one line that names the same disagreements with
-  the transcript as `chart` does, if there are any.
+  the transcript as `chart` does, if there are any, and then any line on a missing lookalike.
+- The line on a missing lookalike counts drawn moods, spare ones included. It comes just after the
+  list of disagreements, or once after a line's remarks if any of their faces was unexpected.
 - A test doesn't show the face that the robot would really wear. The player has to say the run.
 - Remarks, tests and hints are unlimited, and a win reports how many were used. `apart`, `mark`,
   `deduce`, `fill` and `undo` are free, and so is a test of a chart that lacks the robot's present

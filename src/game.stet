@@ -39,7 +39,7 @@ pub fn Game.new(take robot: Robot) -> Game {
 
   claim result.history.past.is_empty()
 
-  notebook = Notebook.new(robot.face())
+  notebook = Notebook.new(robot.secret.moods.size, robot.face())
   Game { robot, notebook }
 }
 
@@ -172,7 +172,8 @@ pub fn Game.answer(edit self, line: Str) -> Text {
       and @notebook.chart.has_face(@robot.face()) {
     any flaws: List<Flaw> {
       are_right(flaws, @robot, @notebook.chart, @notebook.reading().moods)
-        and result == views.defeat(@notebook.chart, flaws, @notebook.readings)
+        and result
+          == views.defeat(@notebook.chart, flaws, @notebook.readings, @notebook.robot_mood_count)
     }
   }
 
@@ -181,7 +182,8 @@ pub fn Game.answer(edit self, line: Str) -> Text {
       and @status is not :won
       and @notebook.chart.has_face(@robot.face()) {
     judge(@robot, @notebook.chart, @notebook.reading().moods) is :flawed(flaws)
-      and result == views.defeat(@notebook.chart, flaws, @notebook.readings)
+      and result
+        == views.defeat(@notebook.chart, flaws, @notebook.readings, @notebook.robot_mood_count)
   }
 
   // Remarks that are suggested to tell two moods apart really do.
@@ -231,7 +233,7 @@ fn Game.obey(edit self, command: Command, line: Str) -> Text {
     :nothing => ""
     :tell(run) => @notebook.record(@robot.listen(run))
     :draw(change) => @notebook.draw(change)
-    :chart => views.chart_report(@notebook.chart, @notebook.readings)
+    :chart => views.chart_report(@notebook.chart, @notebook.readings, @notebook.robot_mood_count)
     :log => @notebook.log()
     :mark(lines, name) => @notebook.mark(lines, name)
     :unmark(lines) => @notebook.unmark(lines)
@@ -291,6 +293,7 @@ fn Game.test_chart(edit self) -> Text {
       @status = :won
       views.victory(@robot, @notebook.chart, @test_count, @hint_count)
     }
-    :flawed(flaws) => views.defeat(@notebook.chart, flaws, @notebook.readings)
+    :flawed(flaws) =>
+      views.defeat(@notebook.chart, flaws, @notebook.readings, @notebook.robot_mood_count)
   }
 }

@@ -16,6 +16,10 @@ fn Game.play(edit self, lines: [Str]) -> Text {
   answer
 }
 
+fn lookalike_line(drawn_count: Int) -> Text {
+  "A missing lookalike may be to blame: the robot has 4 moods, and your chart has {drawn_count}."
+}
+
 test "the welcome shows the number of moods and the first face" {
   welcome = Game.new(factory.build(4, 7)).welcome()
   expect welcome.contains("It has 4 moods") and welcome.contains("|  -   ~   -  |")
@@ -126,11 +130,14 @@ test "the chart is held against the transcript, as either one changes" {
   expect game.play(["mood flat --- flat flat flat", "bb", "bad"]) == """
        3  bad   ~~~  "I waved back, and it wasn't at me."
                 Your chart didn't expect that face.
+    {lookalike_line(1)}
     No mood on your chart wears the robot's present face.
     """
-  expect game.play(["mood teary ~~~", "chart"]).ends_with(
-    "It disagrees with the transcript at line 3.\nBy your chart, the robot is now teary."
-  )
+  expect game.play(["mood teary ~~~", "chart"]).ends_with("""
+    It disagrees with the transcript at line 3.
+    {lookalike_line(2)}
+    By your chart, the robot is now teary.
+    """)
   expect game.answer("log").ends_with("   3  bad   ~~~   teary (unexpected)")
   expect game.play(["mood edgy --- ? teary ?", "arrow flat bad ?", "log"]).ends_with("""
        2  bad   ---   flat or edgy
@@ -192,6 +199,7 @@ test "a lost test names a line that the chart disagrees with, even behind blanks
     Not yet. From flat, your chart predicts nothing wrong, but has no answer for this run:
       good
     Your chart disagrees with the transcript at line 2.
+    {lookalike_line(2)}
     """
   expect game.play(["arrow dreamy bad flat", "test"]) == """
     Not yet. From flat, your chart predicts nothing wrong, but has no answer for this run:
@@ -201,9 +209,11 @@ test "a lost test names a line that the chart disagrees with, even behind blanks
 
 test "a test that reports on several moods names the line once" {
   var game = game_with_seed_7()
-  expect game.play(["bad joke bad", "mood a -~- a a a", "mood b -~- b b b", "chart"]).ends_with(
-    "It disagrees with the transcript at line 1.\nBy your chart, the robot is now a or b."
-  )
+  expect game.play(["bad joke bad", "mood a -~- a a a", "mood b -~- b b b", "chart"]).ends_with("""
+    It disagrees with the transcript at line 1.
+    {lookalike_line(2)}
+    By your chart, the robot is now a or b.
+    """)
   expect game.answer("test") == """
     Not yet, whichever of your moods the robot is in.
     From a, your chart ends this run on -~-, and the robot won't:
@@ -211,23 +221,23 @@ test "a test that reports on several moods names the line once" {
     From b, your chart ends this run on -~-, and the robot won't:
       bad
     Your chart disagrees with the transcript at line 1.
+    {lookalike_line(2)}
     """
 }
 
 test "a lost test names every line that chart does" {
   var game = game_with_seed_7()
-  expect game.play(["bad joke good", "mood a -~- a a a", "mood f --- f f f", "chart"]).ends_with(
-    "It disagrees with the transcript at lines 1, 2, 3.\nBy your chart, the robot is now f."
-  )
+  expect game.play(["bad joke good", "mood a -~- a a a", "mood f --- f f f", "chart"]).ends_with("""
+    It disagrees with the transcript at lines 1, 2, 3.
+    {lookalike_line(2)}
+    By your chart, the robot is now f.
+    """)
   expect game.answer("test") == """
     Not yet. From f, your chart ends this run on ---, and the robot won't:
       good
     Your chart disagrees with the transcript at lines 1, 2, 3.
+    {lookalike_line(2)}
     """
-}
-
-fn lookalike_line(drawn_count: Int) -> Text {
-  "A missing lookalike may be to blame: the robot has 4 moods, and your chart has {drawn_count}."
 }
 
 test "a disagreement may be blamed on a lookalike, while the chart has too few moods" {

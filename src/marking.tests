@@ -225,6 +225,7 @@ test "a drawing or a remark that starts a clash takes effect, and warns of it ju
   expect game.answer("good") == """
        4  good  ---  "Tomorrow's meeting is canceled."
                 Your chart didn't expect that face.
+    A missing lookalike may be to blame: the robot has 4 moods, and your chart has 2.
     By your chart, the robot is now flat.
     {warning}
     """

@@ -16,6 +16,7 @@ import ./transcript { Exchange, Transcript }
 import ./views
 
 pub type Notebook {
+  pub readonly robot_mood_count: Size,  // The welcome gives this.
   pub readonly transcript: Transcript,
   pub readonly chart: Chart = Chart {},
   pub readonly readings: List<Reading>,  // One for each line, redone when the chart changes.
@@ -27,9 +28,9 @@ pub type Notebook {
   claim are_fitting(@marks, @chart, @transcript)
   claim deduction.is_watch(@groups, @chart, @transcript, @marks)
 
-pub fn Notebook.new(first_face: Face) -> Notebook {
+pub fn Notebook.new(robot_mood_count: Size, first_face: Face) -> Notebook {
   transcript = Transcript { first_face }
-  Notebook { transcript, readings: trail.follow(Chart {}, transcript) }
+  Notebook { robot_mood_count, transcript, readings: trail.follow(Chart {}, transcript) }
 }
 
 // The chart's reading of the last line.
@@ -50,14 +51,22 @@ pub fn Notebook.record(edit self, exchanges: [Exchange]) -> Text {
   claim @transcript.first_face == old @transcript.first_face
   claim identical(@chart, old @chart) and identical(@marks, old @marks)
 
-  var lines = List<Text>()
+  var lines = List<Text>(), is_surprised = false
   for said in exchanges {
     reading = trail.read_next(@chart, @reading(), said)
     @transcript.exchanges.push(said)
     lines.push(views.exchange(@transcript.last_line(), said))
-    if reading.is_surprise { lines.push(views.surprise) }
+    if reading.is_surprise {
+      lines.push(views.surprise)
+      is_surprised = true
+    }
+
     @readings.push(reading)
     if edit @groups is some(groups) { groups.add_line(said) }
+  }
+
+  if is_surprised and views.lookalike_note(@chart, @robot_mood_count) is some(note) {
+    lines.push(note)
   }
 
   if not @chart.moods.is_empty() { lines.push(views.whereabouts(@reading())) }

@@ -70,6 +70,14 @@ pub fn exchange(line: Size, said: Exchange) -> Text {
 
 pub const surprise = "            Your chart didn't expect that face."
 
+// Returns what follows a disagreement. After a blank arrow, the robot is taken to be in a drawn
+// mood, so a lookalike that isn't drawn can make a right arrow seem wrong.
+pub fn lookalike_note(chart: Chart, robot_mood_count: Size) -> Text? {
+  if chart.moods.size >= robot_mood_count { return none }
+  "A missing lookalike may be to blame: "
+    + "the robot has {robot_mood_count} moods, and your chart has {chart.moods.size}."
+}
+
 pub fn whereabouts(reading: Reading) -> Text {
   if reading.moods.is_empty() {
     return "No mood on your chart wears the robot's present face."
@@ -102,7 +110,7 @@ fn margin_note(reading: Reading) -> Text {
   if reading.is_surprise { "{moods} (unexpected)" } else { moods }
 }
 
-pub fn chart_report(chart: Chart, readings: [Reading]) -> Text {
+pub fn chart_report(chart: Chart, readings: [Reading], robot_mood_count: Size) -> Text {
   if chart.moods.is_empty() {
     return "Your chart is empty. Draw a mood with: mood NAME FACE"
   }
@@ -112,14 +120,17 @@ pub fn chart_report(chart: Chart, readings: [Reading]) -> Text {
   if not missing.is_empty() { lines.push("Not drawn yet: {missing.join(", ")}.") }
 
   surprises = trail.surprises(readings)
-  if not surprises.is_empty() { lines.push(disagreement("It", surprises)) }
+  if not surprises.is_empty() {
+    lines.push(disagreement("It", surprises, chart, robot_mood_count))
+  }
 
   lines.push(whereabouts(readings[readings.size - 1]))
   lines.join("\n")
 }
 
-fn disagreement(subject: Str, lines: [Int]) -> Text {
-  "{subject} disagrees with the transcript at {line_list(lines)}."
+fn disagreement(subject: Str, lines: [Int], chart: Chart, robot_mood_count: Size) -> Text {
+  listing = "{subject} disagrees with the transcript at {line_list(lines)}."
+  if lookalike_note(chart, robot_mood_count) is some(note) { "{listing}\n{note}" } else { listing }
 }
 
 fn line_list(lines: [Int]) -> Text {
@@ -213,14 +224,15 @@ pub fn untestable(face: Face) -> Text {
 }
 
 // Flaws only look ahead from the present, so they can miss a wrong arrow that the transcript shows.
-pub fn defeat(chart: Chart, found: [Flaw], readings: [Reading]) -> Text {
+pub fn defeat(chart: Chart, found: [Flaw], readings: [Reading], robot_mood_count: Size) -> Text {
   claim if readings.any(reading => reading.is_surprise) {
-    result.ends_with(disagreement("Your chart", trail.surprises(readings)))
+    result.ends_with(disagreement("Your chart", trail.surprises(readings), chart, robot_mood_count))
   }
 
   report = flaws(chart, found)
   surprises = trail.surprises(readings)
-  if surprises.is_empty() { report } else { "{report}\n{disagreement("Your chart", surprises)}" }
+  if surprises.is_empty() { return report }
+  "{report}\n{disagreement("Your chart", surprises, chart, robot_mood_count)}"
 }
 
 fn flaws(chart: Chart, found: [Flaw]) -> Text {
