@@ -109,6 +109,22 @@ test "a drawing mistake says what's wrong" {
   expect game.answer("erase") == "Write it like this: erase NAME"
 }
 
+test "a name that begins or ends with a comma is refused, and changes nothing" {
+  var game = game_with_seed_7()
+  advice = "can't be a name. Leave out the comma."
+  expect game.answer("mood e -~- e, p, e") == "\"e,\" {advice}"
+  expect game.answer("mood ,e -~-") == "\",e\" {advice}"
+  expect game.answer("mood e -~- e p e") == "e wears -~-   good -> e   bad -> p   joke -> e"
+  expect game.answer("arrow e bad ?,") == "\"?,\" {advice}"
+  expect game.answer("apart e, e") == "\"e,\" {advice}"
+  expect game.answer("mark 0 e,") == "\"e,\" {advice}"
+  expect game.answer("erase ,") == "\",\" {advice}"
+  expect game.answer("mood p,q ---") == "p,q wears ---   good -> ?   bad -> ?   joke -> ?"
+  expect game.answer("undo") == "Took back: mood p,q ---"
+  expect game.answer("undo") == "Took back: mood e -~- e p e"
+  expect game.answer("undo") == "Nothing to undo."
+}
+
 test "the chart is shown as it's drawn" {
   var game = new_game()
   expect game.answer("chart") == "Your chart is empty. Draw a mood with: mood NAME FACE"
