@@ -40,7 +40,7 @@ test "commas alone are a mistake, and commas don't separate the words of other c
   expect Command.parse(line) fails Mistake.unknown(line)
   expect Command.parse("apart a,b") fails Mistake.usage(_)
   expect Command.parse("arrow a good, b") fails Mistake.not_a_remark("good,")
-  for (typed, command) in uses_of(each(",", "a,b", "good,bad", "a,")) {
+  for (typed, command) in uses_of(each("a,b", "good,bad", "a,,b")) {
     expect Command.parse(typed) == command
   }
 }
@@ -116,13 +116,15 @@ test "a mood may be named like a remark or a command" {
 
 expect Command.parse(each("quit", "exit")) == :quit
 
-// A player's terminal may send any character, or a byte that isn't UTF-8.
-type Keystroke = character(Char) | byte(u8)
+// A player's terminal may send any character, or a byte that isn't UTF-8. A comma has a case of its
+// own, so that it's drawn often.
+type Keystroke = character(Char) | byte(u8) | comma
 
 fn Keystroke.bytes(self) -> List<u8> {
   match self {
     :character(character) => concat(["{character}"])
     :byte(byte) => [byte]
+    :comma => [',']
   }
 }
 
@@ -145,8 +147,19 @@ fn uses_of(name: Str) -> List<(Text, Command)> {
   ]
 }
 
+// Returns what the player is told if the line is a mistake.
+fn refusal_of(line: Str) -> Text? {
+  _ = Command.parse(line) catch mistake { return mistake.message() }
+  none
+}
+
+const unprintable = "can't be a name. Use printable characters, in UTF-8."
+const stray_comma = "can't be a name. Leave out the comma."
+
 // A name that was changed on its way in could become another mood's.
-test "a name is kept byte for byte, or refused if it can't be printed" (keys: List<Keystroke>) {
+test "a name is kept byte for byte, or refused if it can't be printed or has a stray comma" (
+  keys: List<Keystroke>,
+) {
   for word in keys.flat_map(key => key.bytes()).words() {
     if word == "?" { continue }
 
@@ -155,7 +168,39 @@ test "a name is kept byte for byte, or refused if it can't be printed" (keys: Li
         character => not character.is_unsafe_to_print() and character != '\u{fffd}'
       )
     for (line, command) in uses_of(word.utf8_lossy()) {
-      expect (Command.parse(line) catch _ { none }) == if is_printable { command } else { none }
+      if not is_printable {
+        expect refusal_of(line) is some(reply) and reply.ends_with(unprintable)
+      } else if word[0] == ',' or word[word.size - 1] == ',' {
+        expect refusal_of(line) == "\"{word.utf8_lossy()}\" {stray_comma}"
+      } else {
+        expect Command.parse(line) == command
+      }
     }
   }
+}
+
+test "a stray comma is refused at the same point among a line's mistakes as an unprintable name" {
+  name = each(",", ",x", "x,", ",x,", "?,")
+  line = each(
+    "mood # xyz",
+    "mood # --- a",
+    "mood ? --- # a a",
+    "mood a xyz # a a",
+    "mood # --- \u{1} a a",
+    "mood \u{1} --- # a a",
+    "mood a --- a # \u{1}",
+    "mood a --- a \u{1} #",
+    "arrow # pun a",
+    "arrow # good \u{1}",
+    "arrow \u{1} good #",
+    "erase # a",
+    "mark one #",
+    "mark 99 #",
+    "apart # \u{1}",
+    "apart \u{1} #",
+  )
+  garbled = "x\u{fffd}"
+  due = refusal_of(line.replace("#", garbled)) else panic("that name is always a mistake")
+  expect refusal_of(line.replace("#", name))
+    == due.replace("\"{garbled}\" {unprintable}", "\"{name}\" {stray_comma}")
 }
