@@ -35,10 +35,11 @@
   apart.
 - A mood's name is any one word but `?`, and case matters in it. It doesn't in commands and remarks.
   A name is refused if it has a control character, a direction mark, U+FFFD or bytes that aren't
-  UTF-8, since it couldn't be told from others when it's printed.
+  UTF-8, since it couldn't be told from others when it's printed. Failing that, it's refused if it
+  begins or ends with a comma.
 - Only ASCII white space separates words, so a no-break space is part of one. In a line of remarks,
   a comma does too. A line of commas alone is a mistake, and a mistake is quoted with its commas. A
-  mood's name may have commas.
+  mood's name may have commas inside it.
 - `exit` is another word for `quit`, and `?` for `help`.
 - An arrow may point to a mood that isn't drawn yet, and counts as blank until it is.
 - Drawing a mood again replaces its face, and replaces its arrows only if new ones are given.
@@ -68,8 +69,8 @@
 - In `mark`, the last word is always the name, even if it's a number or `all`. Before it comes `all`
   by itself, in either case, or lines, which are digits only. A number of any length is a line, and
   zeros in front of it don't matter. Replies list lines in order, once each.
-- A mark is refused for the first of these: a wrong form, a name that can't be printed, an undrawn
-  mood, and then the first line typed that doesn't exist yet or, when marking, wears another face.
+- A mark is refused for the first of these: a wrong form, a name that's refused, an undrawn mood,
+  and then the first line typed that doesn't exist yet or, when marking, wears another face.
 - Erasing a mood, or changing its face, rubs out its marks, and adds a line saying how many, if any.
   Drawing it again with the same face keeps them.
 - `deduce` and `fill` go in the chart's order, and good, bad, joke within a mood. An arrow to an

@@ -32,6 +32,7 @@ pub type Mistake =
   | not_a_remark(Text)
   | not_a_name
   | garbled_name(Text)
+  | stray_comma(Text)
 
 pub fn Mistake.message(self) -> Text {
   match self {
@@ -41,6 +42,7 @@ pub fn Mistake.message(self) -> Text {
     :not_a_remark(word) => "\"{word}\" isn't a remark. The remarks are good, bad and joke."
     :not_a_name => "A mood can't be called ?, which stands for a blank arrow."
     :garbled_name(word) => "\"{word}\" can't be a name. Use printable characters, in UTF-8."
+    :stray_comma(word) => "\"{word}\" can't be a name. Leave out the comma."
   }
 }
 
@@ -128,9 +130,10 @@ fn parse_lines(words: [Text]) -> Lines? {
 fn parse_face(word: Str) -> Face { Face.parse(word) else fail Mistake.not_a_face(word) }
 
 // U+FFFD stands in for any invalid byte or control character, so two different words that have it
-// could end up as one name.
+// could end up as one name. A comma at either end comes from typing names as a list.
 fn parse_name(word: Str) -> Text {
   if word.contains("\u{fffd}") { fail Mistake.garbled_name(word) }
+  if word.starts_with(",") or word.ends_with(",") { fail Mistake.stray_comma(word) }
   word
 }
 
