@@ -309,6 +309,23 @@ test "a line of remarks blames a lookalike once, and goes only by the two counts
     """
 }
 
+test "a lost test names the undrawn moods, if the chart has no answer for a run" {
+  var game = game_with_seed_7()
+  expect game.play([
+    "bad", "mood e -~- E p e", "mood p --- g g w", "mood g ~~~ w p g", "mood w -~- p e e", "test",
+  ]) == """
+    Not yet. From p, your chart predicts nothing wrong, but has no answer for this run:
+      joke bad good
+    Not drawn yet: E.
+    """
+  expect game.play(["arrow g joke p", "test"]) == """
+    Not yet. From p, your chart ends this run on ---, and the robot won't:
+      good joke
+    """
+  expect game.play(["arrow g joke g", "arrow e good e", "test"])
+    .contains("It took 1 remark, 3 tests and 0 hints.")
+}
+
 test "a chart without the present face isn't charged for a test" {
   var game = new_game()
   expect game.play(["mood a ~~~ a a a", "test"])
