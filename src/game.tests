@@ -437,6 +437,22 @@ test "the robot's own chart wins, after any conversation" (
   expect game.answer("test").starts_with("You win!")
 }
 
+test "one slip in a name loses, and the reply shows the slip" (
+  mood_count: MoodCount,
+  seed: Int,
+  run: List<Remark>,
+  from: u8,
+  remark: Remark,
+) {
+  var game = Game.new(factory.build(mood_count, seed))
+  _ = game.answer(spell(run))
+  game.copy_secret()
+  source = game.robot.secret.moods.key_at(Int(from) % mood_count)
+  target = game.robot.secret.next(source, remark) else panic("none is blank")
+  verdict = game.play(["arrow my-{source} {remark.name} My-{target}", "test"])
+  expect verdict.starts_with("Not yet") and verdict.lines().has("Not drawn yet: My-{target}.")
+}
+
 test "one wrong arrow loses, and the printed run shows a face other than the printed one" (
   mood_count: MoodCount,
   seed: Int,

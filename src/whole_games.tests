@@ -69,19 +69,23 @@ fn disagreements(model: Model, subject: Str) -> List<Text> {
     + missing_lookalike(model)
 }
 
+// Returns the line that lists the undrawn moods, if there are any.
+fn undrawn(chart: Sheet) -> List<Text> {
+  var names = List<Text>()
+  for name in chart.rows.flat_map(row => row.arrows) {
+    if name != "?" and chart.face(name) is none { names.push_unique(name) }
+  }
+
+  if names.is_empty() { [] } else { ["Not drawn yet: {names.join(", ")}."] }
+}
+
 fn chart_report(model: Model) -> List<Text> {
   rows = model.chart.rows
   if rows.is_empty() {
     return ["Your chart is empty. Draw a mood with: mood NAME FACE"]
   }
 
-  var lines = table_of(rows), undrawn = List<Text>()
-  for name in rows.flat_map(row => row.arrows) {
-    if name != "?" and model.chart.face(name) is none { undrawn.push_unique(name) }
-  }
-
-  if not undrawn.is_empty() { lines.push("Not drawn yet: {undrawn.join(", ")}.") }
-  lines + disagreements(model, "It") + [whereabouts(model)]
+  table_of(rows) + undrawn(model.chart) + disagreements(model, "It") + [whereabouts(model)]
 }
 
 fn log(model: Model) -> List<Text> {
@@ -315,6 +319,12 @@ fn verdict(edit model: Model, reply: [Text]) -> List<Text> {
 }
 
 fn defeat(model: Model, reply: [Text]) -> List<Text> {
+  var lines = runs(model, reply)
+  if lines.any(line => line.contains("has no answer")) { lines += undrawn(model.chart) }
+  lines
+}
+
+fn runs(model: Model, reply: [Text]) -> List<Text> {
   possible = model.possible()
   if possible is [only] {
     return ["Not yet. {flaw(model, only, run_at(reply, 1))}", reply[1]]
