@@ -52,6 +52,8 @@
   and rival guesses that are drawn side by side win if any of them is right.
 - A chart can't win while a blank can be reached, but a blank predicts nothing. So a run exposes a
   chart only by making it predict the wrong face.
+- If a lost test has a run that the chart has no answer for, it lists the undrawn moods as `chart`
+  does, even those that no run meets.
 - If a test counts and is lost, its reply ends with one line that names the same disagreements with
   the transcript as `chart` does, if there are any, and then any line on a missing lookalike.
 - The line on a missing lookalike counts drawn moods, spare ones included. It comes just after the

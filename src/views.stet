@@ -116,8 +116,7 @@ pub fn chart_report(chart: Chart, readings: [Reading], robot_mood_count: Size) -
   }
 
   var lines: List<Text> = [chart_table(chart)]
-  missing = drawing.undrawn(chart)
-  if not missing.is_empty() { lines.push("Not drawn yet: {missing.join(", ")}.") }
+  if undrawn_note(chart) is some(note) { lines.push(note) }
 
   surprises = trail.surprises(readings)
   if not surprises.is_empty() {
@@ -126,6 +125,11 @@ pub fn chart_report(chart: Chart, readings: [Reading], robot_mood_count: Size) -
 
   lines.push(whereabouts(readings[readings.size - 1]))
   lines.join("\n")
+}
+
+fn undrawn_note(chart: Chart) -> Text? {
+  names = drawing.undrawn(chart)
+  if names.is_empty() { none } else { "Not drawn yet: {names.join(", ")}." }
 }
 
 fn disagreement(subject: Str, lines: [Int], chart: Chart, robot_mood_count: Size) -> Text {
@@ -229,7 +233,11 @@ pub fn defeat(chart: Chart, found: [Flaw], readings: [Reading], robot_mood_count
     result.ends_with(disagreement("Your chart", trail.surprises(readings), chart, robot_mood_count))
   }
 
-  report = flaws(chart, found)
+  var report = flaws(chart, found)
+  if found.any(flaw => flaw is :unfinished(_, _)) and undrawn_note(chart) is some(note) {
+    report.add("\n{note}")
+  }
+
   surprises = trail.surprises(readings)
   if surprises.is_empty() { return report }
   "{report}\n{disagreement("Your chart", surprises, chart, robot_mood_count)}"
