@@ -5,6 +5,7 @@ import ./model { Model }
 import ./player { guessing_moves }
 
 const warning = "Your marks now clash. Type deduce to see how."
+const reminder = "Your marks still clash. Type deduce to see how."
 
 fn game_after(lines: [Str]) -> Game {
   var game = Game.new(factory.build(4, 7))
@@ -238,6 +239,38 @@ test "a drawing or a remark that starts a clash takes effect, and warns of it ju
        5  bad   ~~~  "I replied to all."
     No mood on your chart wears the robot's present face.
     """
+}
+
+test "a clash that lasts is mentioned by each change to the chart or marks, and by the log" {
+  var game = game_after(["good bad joke good joke bad", "mood calm -~-"])
+  expect game.answer("mark all calm") == "Marked calm at lines 0, 1, 3, 5, 6.\n{warning}"
+  expect game.answer("mark 3 ?") == "Rubbed out 1 mark.\n{reminder}"
+  expect game.answer("mark 3 ?") == "Rubbed out 0 marks."
+  expect game.answer("log") == """
+    line  said  face  on your chart  by your marks
+       0        -~-   calm           calm (marked)
+       1  good  -~-   calm           calm (marked)
+       2  bad   ---   ?              ?
+       3  joke  -~-   calm           ?
+       4  good  ---   ?              ?
+       5  joke  -~-   calm           calm (marked)
+       6  bad   -~-   calm           calm (marked)
+    {reminder}
+    """
+  expect game.answer("chart") == """
+    mood  face  good  bad  joke
+    calm  -~-   ?     ?    ?
+    By your chart, the robot is now calm.
+    """
+  expect game.answer("deduce") == """
+    By line 6, these can't all be right:
+      line 1 is calm
+      line 5 is calm
+    """
+  expect game.answer("mark 5 ?") == "Rubbed out 1 mark."
+  expect game.answer("undo") == "Took back: mark 5 ?\n{warning}"
+  expect game.answer("undo") == "Took back: mark 3 ?\n{reminder}"
+  expect game.answer("undo") == "Took back: mark all calm"
 }
 
 test "a new face that rubs out marks and starts a clash ends with the warning" {
