@@ -2,7 +2,7 @@
 import ./factory { MoodCount }
 import ./game { Game }
 import ./model { Model }
-import ./player { guessing_moves }
+import ./player { guessing_moves, with_undos }
 
 const warning = "Your marks now clash. Type deduce to see how."
 const reminder = "Your marks still clash. Type deduce to see how."
@@ -327,5 +327,25 @@ test "a game with marks gets the same tests as one without" (mood_count: MoodCou
     if move is not :mark(_, _) { _ = unmarked.answer(move.line()) }
     for line in ["chart", "hint", "test"] { expect game.answer(line) == unmarked.answer(line) }
     expect game.status == unmarked.status
+  }
+}
+
+// The chart and marks, as the player can see them.
+fn written(edit game: Game) -> List<Text> { [game.answer("chart"), game.answer("log")] }
+
+test "no change leaves a clash unsaid, and no reply makes one up" (
+  mood_count: MoodCount,
+  seed: Int,
+) {
+  robot = factory.build(mood_count, seed)
+  var game = Game.new(robot)
+  for move in with_undos(guessing_moves(Model.new(robot), seed, 60), seed) {
+    before = written(edit game)
+    reply = game.answer(move.line())
+    if not game.answer("deduce").contains("can't all be right") {
+      expect not reply.contains("clash")
+    } else if move is not :say(_) and written(edit game) != before {
+      expect reply.ends_with(warning) or reply.ends_with(reminder)
+    }
   }
 }

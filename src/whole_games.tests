@@ -347,16 +347,22 @@ fn due_reply(edit model: Model, move: Move, reply: [Text]) -> List<Text> {
     stale = model.marks.filter((_, name) => model.chart.face(name) != before.chart.face(name))
     model.marks.retain((line, _) => not stale.has(line))
     if not stale.is_empty() { lines.push(rubbed_out(stale.size)) }
-    if model.chart != before.chart or model.marks != before.marks {
+    if is_changed(model, before) {
       model.earlier.push(Earlier { line: move.line(), chart: before.chart, marks: before.marks })
     }
   }
 
   if is_clash(model) and not is_clash(before) {
     lines.push("Your marks now clash. Type deduce to see how.")
+  } else if (is_changed(model, before) or move is :log) and is_clash(model) {
+    lines.push("Your marks still clash. Type deduce to see how.")
   }
 
   lines
+}
+
+fn is_changed(model: Model, before: Model) -> Bool {
+  model.chart != before.chart or model.marks != before.marks
 }
 
 // With no marks, each line could be a mood of its own. Long games have too many walks to list.
