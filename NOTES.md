@@ -28,6 +28,8 @@
 15. An `undo` never lowers the number of tests or hints that a win reports.
 16. The lines that explain a reply, such as the one on a missing lookalike, tell me nothing of the
     robot that the welcome and transcript haven't.
+17. If my marks clash after a line that changed my chart or marks, its reply says so. No reply says
+    so when they don't.
 
 ## Other rules
 - A robot with N moods has N / 2 + 1 faces, rounded down. In no mood do all three remarks lead to
@@ -77,8 +79,9 @@
   Drawing it again with the same face keeps them.
 - `deduce` and `fill` go in the chart's order, and good, bad, joke within a mood. An arrow to an
   undrawn mood is blank to them, so `fill` may replace it.
-- Only the line that starts a clash warns of it, as the last line of its reply. One that swaps a
-  clash for another doesn't.
+- A line that starts a clash ends its reply by saying that the marks "now" clash. `log` during a
+  clash says that they "still" do, and so does a line that changes the chart or marks and leaves a
+  clash, even a different one. Here a change is an `undo`, or any line that `undo` could take back.
 - A clash is reported at the first line where the transcript and marks up to it have no explanation.
   Its list has marks in line order, then arrows in the chart's order, and none can be left out. It
   needn't be the shortest such list.

@@ -50,6 +50,15 @@ fn command_in(line: Str) -> Command? {
   Command.parse(line) catch _ { return none }
 }
 
+// The reply, followed by whether the marks now clash or still do, if they do at all.
+spec fn with_clash_note(reply: Text, before: Notebook, after: Notebook) -> Text {
+  match (before.is_clash(), after.is_clash()) {
+    (_, false) => reply
+    (false, true) => views.with_clash_warning(reply)
+    (true, true) => views.with_clash_reminder(reply)
+  }
+}
+
 // The answer is empty for a blank line. This is the only way to change a game from outside, so the
 // game's rules are claimed here.
 pub fn Game.answer(edit self, line: Str) -> Text {
@@ -118,12 +127,7 @@ pub fn Game.answer(edit self, line: Str) -> Text {
   }
 
   claim if asked is some(:undo) and past.last() is some(version) {
-    result
-      == if @notebook.is_clash() and not (old @notebook).is_clash() {
-        views.with_clash_warning(views.took_back(version.line))
-      } else {
-        views.took_back(version.line)
-      }
+    result == with_clash_note(views.took_back(version.line), old @notebook, @notebook)
   }
 
   claim if asked is some(:undo) and past.is_empty() {
@@ -136,7 +140,9 @@ pub fn Game.answer(edit self, line: Str) -> Text {
   // These replies are the notebook's, whose claims say that they give just what follows.
   claim if asked is some(:deduce) { result == @notebook.deduce() }
   claim if asked is some(:fill) and (old @notebook).is_clash() { result == @notebook.deduce() }
-  claim if asked is some(:log) { result == @notebook.log() }
+  claim if asked is some(:log) {
+    result == with_clash_note(@notebook.log(), old @notebook, @notebook)
+  }
 
   // A line that starts a clash is warned of.
   claim if @notebook.is_clash() and not (old @notebook).is_clash() {
@@ -217,6 +223,7 @@ pub fn Game.answer(edit self, line: Str) -> Text {
 
   command = Command.parse(line) catch mistake { return mistake.message() }
   was_clash = @notebook.is_clash()
+  step_count = @history.step_count()
   reply = @obey(command, line)
 
   // Without this step, the claim on marking takes a long search.
@@ -225,7 +232,11 @@ pub fn Game.answer(edit self, line: Str) -> Text {
       or is_placed(@notebook.marks, before, @notebook.chart, @notebook.transcript, lines, name)
   }
 
-  if @notebook.is_clash() and not was_clash { views.with_clash_warning(reply) } else { reply }
+  if not @notebook.is_clash() { return reply }
+  if not was_clash { return views.with_clash_warning(reply) }
+
+  is_change = @history.step_count() != step_count
+  if is_change or command is :log { views.with_clash_reminder(reply) } else { reply }
 }
 
 fn Game.obey(edit self, command: Command, line: Str) -> Text {

@@ -48,6 +48,9 @@ pub fn History.new() -> History {
   History {}
 }
 
+// This moves just when a line changes the chart or marks, or is taken back.
+pub fn History.step_count(self) -> Size { @steps.size }
+
 // The line has been remembered with the chart and marks from before it, unless it changed neither.
 pub spec fn History.has_noted(
   self,

@@ -121,6 +121,7 @@ test "the log follows arrows from a mark, until there's a clash" {
        2  bad   ---   flat               ?
        3  joke  -~-   calm               calm (marked)
        4  good  ---   flat (unexpected)  ?
+    {reminder}
     """
 }
 
@@ -181,8 +182,10 @@ test "a clash leaves out the marks that have no part in it, and ends when one is
        2  bad   ---   ?              ?
        3  joke  -~-   calm           calm (marked)
        4  good  ---   ?              ?
+    {reminder}
     """
-  _ = game.answer("mood sly -~-")
+  expect game.answer("mood sly -~-")
+    == "sly wears -~-   good -> ?   bad -> ?   joke -> ?\n{reminder}"
   expect game.answer("mark 3 sly") == "Marked sly at line 3."
   expect game.answer("deduce") == """
     By your marks:
@@ -284,10 +287,9 @@ test "marks that clash don't change a test, or stop a right chart from winning" 
   lines = ["gbjg", "mood a -~- a p a", "mood p --- g g w", "mood g ~~~ w p ?", "mood w -~- p a a"]
   var game = game_after(lines), unmarked = game_after(lines)
   expect game.answer("mark all a") == "Marked a at lines 0, 1, 3.\n{warning}"
-  for line in ["test", "chart", "arrow g joke g", "test"] {
-    expect game.answer(line) == unmarked.answer(line)
-  }
-
+  for line in ["test", "chart"] { expect game.answer(line) == unmarked.answer(line) }
+  expect game.answer("arrow g joke g") == "{unmarked.answer("arrow g joke g")}\n{reminder}"
+  expect game.answer("test") == unmarked.answer("test")
   expect game.status == :won
 }
 

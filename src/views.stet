@@ -207,6 +207,10 @@ pub const clash_warning = "Your marks now clash. Type deduce to see how."
 
 pub fn with_clash_warning(reply: Str) -> Text { "{reply}\n{clash_warning}" }
 
+pub const clash_reminder = "Your marks still clash. Type deduce to see how."
+
+pub fn with_clash_reminder(reply: Str) -> Text { "{reply}\n{clash_reminder}" }
+
 pub fn clash(chart: Chart, found: Clash) -> Text {
   var lines: List<Text> = ["By line {found.line}, these can't all be right:"]
   for guess in found.guesses {
