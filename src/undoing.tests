@@ -3,6 +3,7 @@ import ./factory
 import ./game { Game }
 
 const warning = "Your marks now clash. Type deduce to see how."
+const remarks_stay = "Remarks can't be unsaid, so the transcript stays."
 
 fn game_after(lines: [Str]) -> Game {
   var game = Game.new(factory.build(4, 7))
@@ -175,6 +176,29 @@ test "remarks are passed over, and the robot stays where they left it" {
   expect game.answer("undo") == "Took back: mood calm -~-"
   expect game.answer("undo") == "Nothing to undo."
   for line in ["log", "joke good", "reveal"] { expect game.answer(line) == talker.answer(line) }
+}
+
+test "an undo that passes over a remark says that it stays" {
+  var game = game_after(["bad"])
+  expect game.answer("undo") == "Nothing to undo.\n{remarks_stay}"
+  for line in ["mood calm -~- calm ? ?", "mark 0 calm", "joke", "mood flat ---"] {
+    _ = game.answer(line)
+  }
+
+  expect game.answer("undo") == "Took back: mood flat ---"
+  expect game.answer("undo") == "Took back: mark 0 calm\n{remarks_stay}"
+  expect game.answer("log") == """
+    line  said  face  on your chart
+       0        -~-   calm
+       1  bad   ---   ?
+       2  joke  -~-   calm
+    """
+}
+
+test "an undo says that a remark stays before it warns of a clash" {
+  var game =
+    game_after(["good bad joke good", "mood calm -~-", "mark all calm", "mark 3 ?", "joke"])
+  expect game.answer("undo") == "Took back: mark 3 ?\n{remarks_stay}\n{warning}"
 }
 
 test "marks that come back are held to the remarks that were said since" {
