@@ -41,7 +41,7 @@ pub fn Sheet.finished(self) -> Sheet {
 }
 
 // A whole copy of the chart and marks, from before a line that changed them.
-pub data Earlier { line: Text, chart: Sheet, marks: Map<Int, Text> }
+pub data Earlier { line: Text, chart: Sheet, marks: Map<Int, Text>, has_remark_since: Bool = false }
 
 pub data Model {
   secret: Sheet,
@@ -73,6 +73,7 @@ pub fn Model.face_at(self, line: Int) -> Text {
 pub fn Model.hear(edit self, remark: Remark) {
   @moods.push(@secret.after(@mood(), [remark]))
   @remarks.push(remark)
+  for edit earlier in @earlier { earlier.has_remark_since = true }
 }
 
 // Returns the mood's row, which is added if it's new.

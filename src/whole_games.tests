@@ -186,11 +186,16 @@ fn fill(edit model: Model, reply: [Text]) -> List<Text> {
   if changed.is_empty() { [nothing_follows] } else { changed.map(row => drawn(row)) }
 }
 
-fn undo(edit model: Model) -> Text {
-  earlier = model.earlier.pop() else return "Nothing to undo."
+const remarks_stay = "Remarks can't be unsaid, so the transcript stays."
+
+fn undo(edit model: Model) -> List<Text> {
+  earlier = model.earlier.pop() else {
+    return ["Nothing to undo."] + if model.remarks.is_empty() { [] } else { [remarks_stay] }
+  }
+
   model.chart = earlier.chart
   model.marks = earlier.marks
-  "Took back: {earlier.line}"
+  ["Took back: {earlier.line}"] + if earlier.has_remark_since { [remarks_stay] } else { [] }
 }
 
 // Several runs may be right, so the model reads the one on this line of the reply, and checks it.
@@ -392,7 +397,7 @@ fn make(edit model: Model, move: Move, reply: [Text]) -> List<Text> {
     :mark(lines, name) => [mark(edit model, lines, name)]
     :deduce => deduce(model, reply)
     :fill => fill(edit model, reply)
-    :undo => [undo(edit model)]
+    :undo => undo(edit model)
     :help => squeezed(views.help)
     :blank => []
     :mistake(line) => {
