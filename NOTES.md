@@ -1,11 +1,7 @@
 # Notes
 
 ## Open questions about the spec
-- **Should `undo` take back a remark?** Its ticket says "the latest line that changed anything", and
-  a remark moves the robot. But SPEC.md gives no way to reset the robot, and rule 4 forbids it. So
-  `undo` passes over remarks, and takes back the latest change to the chart or marks, even one from
-  before them. If there's none, it says `Nothing to undo.` It could instead stop at a remark, but
-  then a slip couldn't be taken back once a remark had shown it up.
+None.
 
 ## Rules that must always hold
 1. My chart wins if it behaves exactly like the robot, whatever I call its moods, and never
@@ -87,6 +83,8 @@
   needn't be the shortest such list.
 - To `undo`, an arrow to an undrawn mood isn't the same as `?`, since `chart` shows its name. So
   swapping one for the other is a change, and so is erasing a name that only arrows have.
+- `undo` says that remarks can't be unsaid if there's been one since the line that it takes back, or
+  any at all when there's nothing to undo. That's its second line, before any word of a clash.
 - `undo` quotes a line with its own case, abbreviations and zeros. It doesn't say which marks went
   or came back.
 - The robot's own names for its moods stay secret until a win or `reveal`. A hint points to a line

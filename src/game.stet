@@ -5,7 +5,7 @@ import ./command { Command, quote }
 import ./compare { Comparison }
 import ./drawing
 import ./hints { Hint }
-import ./history { History }
+import ./history { History, Line }
 import ./judge { Flaw, are_right, behaves_like, judge, true_face }
 import ./marks { are_kept, is_placed, is_rubbed_out }
 import ./notebook { Notebook }
@@ -113,13 +113,16 @@ pub fn Game.answer(edit self, line: Str) -> Text {
   }
 
   // A line can be taken back just if it changed the chart or marks.
+  spec remark_count = old @notebook.transcript.exchanges.size
+  spec typed = Line { text: quote(line), remark_count }
   claim if asked is some(:draw(_) | :mark(_, _) | :unmark(_) | :fill) {
-    @history.has_noted(old @history, quote(line), @notebook.chart, @notebook.marks)
+    @history.has_noted(old @history, typed, @notebook.chart, @notebook.marks)
   } else {
     asked is some(:undo) or identical(@history, old @history)
   }
 
-  // An undo puts back the chart and marks from before the latest such line, and names it.
+  // An undo puts back the chart and marks from before the latest such line, and names it. It says
+  // if it has passed over a remark.
   spec past = old @history.past
   claim if asked is some(:undo) and past.last() is some(version) {
     version.has(@notebook.chart, @notebook.marks)
@@ -127,11 +130,15 @@ pub fn Game.answer(edit self, line: Str) -> Text {
   }
 
   claim if asked is some(:undo) and past.last() is some(version) {
-    result == with_clash_note(views.took_back(version.line), old @notebook, @notebook)
+    result == with_clash_note(
+      views.took_back(version.line.text, remark_count > version.line.remark_count),
+      old @notebook,
+      @notebook,
+    )
   }
 
   claim if asked is some(:undo) and past.is_empty() {
-    identical(self, old self) and result == views.nothing_to_undo
+    identical(self, old self) and result == views.nothing_to_undo(remark_count > 0)
   }
 
   // It never unsays a remark.
@@ -270,16 +277,18 @@ fn Game.obey(edit self, command: Command, line: Str) -> Text {
 
   // Remarks are left out, since taking one back would reset the robot.
   if command is :draw(_) | :mark(_, _) | :unmark(_) | :fill {
-    @history.note(quote(line), @notebook.chart, @notebook.marks)
+    typed = Line { text: quote(line), remark_count: @notebook.transcript.last_line() }
+    @history.note(typed, @notebook.chart, @notebook.marks)
   }
 
   reply
 }
 
 fn Game.undo(edit self) -> Text {
-  line = @history.take_back() else return views.nothing_to_undo
+  remark_count = @notebook.transcript.last_line()
+  line = @history.take_back() else return views.nothing_to_undo(remark_count > 0)
   @notebook.restore(@history.chart, @history.marks)
-  views.took_back(line)
+  views.took_back(line.text, remark_count > line.remark_count)
 }
 
 fn Game.test_chart(edit self) -> Text {

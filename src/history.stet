@@ -5,15 +5,18 @@ import ./marks { Marks, are_fitting }
 import ./patch { Piece, spells }
 import ./transcript { Transcript }
 
+// A line, and how many remarks had been made when it was typed.
+pub data Line { text: Text, remark_count: Size }
+
 // A line, with the whole chart and marks from before it. Only claims use these.
-pub data Version { line: Text, chart: Chart, marks: Marks }
+pub data Version { line: Line, chart: Chart, marks: Marks }
 
 pub spec fn Version.has(self, chart: Chart, marks: Marks) -> Bool {
   @chart.has_rows_of(chart) and @marks == marks
 }
 
 // A line, and the patches that lead from the chart and marks after it to those before it.
-data Step { line: Text, moods: List<Piece<Text, Mood>>, marks: List<Piece<Size, Text>> }
+data Step { line: Line, moods: List<Piece<Text, Mood>>, marks: List<Piece<Size, Text>> }
 
 spec fn Step.leads_to(self, version: Version, chart: Chart, marks: Marks) -> Bool {
   @line == version.line
@@ -55,7 +58,7 @@ pub fn History.step_count(self) -> Size { @steps.size }
 pub spec fn History.has_noted(
   self,
   before: History,
-  line: Text,
+  line: Line,
   chart: Chart,
   marks: Marks,
 ) -> Bool {
@@ -68,7 +71,7 @@ pub spec fn History.has_noted(
 }
 
 // Takes in the chart and marks as a line has left them.
-pub fn History.note(edit self, take line: Text, chart: Chart, marks: Marks) {
+pub fn History.note(edit self, take line: Line, chart: Chart, marks: Marks) {
   claim @has_noted(old self, old line, chart, marks)
   claim @chart.has_rows_of(chart) and @marks == marks
   claim every transcript: Transcript {
@@ -89,7 +92,7 @@ pub fn History.note(edit self, take line: Text, chart: Chart, marks: Marks) {
 }
 
 // Goes back to before the latest line, and returns that line, or none if there are none left.
-pub fn History.take_back(edit self) -> Text? {
+pub fn History.take_back(edit self) -> Line? {
   claim match (old @past).last() {
     some(version) => result == version.line
       and version.has(@chart, @marks)

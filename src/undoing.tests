@@ -173,8 +173,8 @@ test "tests and hints stay counted" {
 
 test "remarks are passed over, and the robot stays where they left it" {
   var game = game_after(["good", "mood calm -~-", "bad"]), talker = game_after(["good bad"])
-  expect game.answer("undo") == "Took back: mood calm -~-"
-  expect game.answer("undo") == "Nothing to undo."
+  expect game.answer("undo") == "Took back: mood calm -~-\n{remarks_stay}"
+  expect game.answer("undo") == "Nothing to undo.\n{remarks_stay}"
   for line in ["log", "joke good", "reveal"] { expect game.answer(line) == talker.answer(line) }
 }
 
@@ -203,7 +203,7 @@ test "an undo says that a remark stays before it warns of a clash" {
 
 test "marks that come back are held to the remarks that were said since" {
   var game = game_after(["gbj", "mood calm -~-", "mark all calm", "erase calm", "good"])
-  expect game.answer("undo") == "Took back: erase calm\n{warning}"
+  expect game.answer("undo") == "Took back: erase calm\n{remarks_stay}\n{warning}"
   expect game.answer("deduce").starts_with("By line 4, these can't all be right:")
 }
 

@@ -199,9 +199,15 @@ pub fn filled(chart: Chart, rows: [Size]) -> Text {
   rows.map(row => drawn(chart, chart.moods.key_at(row))).join("\n")
 }
 
-pub fn took_back(line: Str) -> Text { "Took back: {line}" }
+pub fn took_back(line: Str, has_remark_since: Bool) -> Text {
+  if has_remark_since { "Took back: {line}\n{remarks_stay}" } else { "Took back: {line}" }
+}
 
-pub const nothing_to_undo = "Nothing to undo."
+pub fn nothing_to_undo(has_remark: Bool) -> Text {
+  if has_remark { "Nothing to undo.\n{remarks_stay}" } else { "Nothing to undo." }
+}
+
+const remarks_stay = "Remarks can't be unsaid, so the transcript stays."
 
 pub const clash_warning = "Your marks now clash. Type deduce to see how."
 
