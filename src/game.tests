@@ -20,6 +20,9 @@ fn lookalike_line(drawn_count: Int) -> Text {
   "A missing lookalike may be to blame: the robot has 4 moods, and your chart has {drawn_count}."
 }
 
+const one_run_only =
+  "Each run starts from now, and is only for its own mood. Say one, and test again."
+
 test "the welcome shows the number of moods and the first face" {
   welcome = Game.new(factory.build(4, 7)).welcome()
   expect welcome.contains("It has 4 moods") and welcome.contains("|  -   ~   -  |")
@@ -324,6 +327,30 @@ test "a lost test names the undrawn moods, if the chart has no answer for a run"
     """
   expect game.play(["arrow g joke g", "arrow e good e", "test"])
     .contains("It took 1 remark, 3 tests and 0 hints.")
+}
+
+test "several runs are followed by how to use them, and then by the rest of a lost test" {
+  var game = game_with_seed_7()
+  expect game.play(["mood a -~- a a a", "mood b -~- a c c", "mood c --- a a a", "test"]) == """
+    Not yet, whichever of your moods the robot is in.
+    From a, your chart ends this run on -~-, and the robot won't:
+      bad
+    From b, your chart ends this run on ---, and the robot won't:
+      joke
+    {one_run_only}
+    """
+  expect game.play(["bad joke", "mood a -~- x ? ?", "mood b -~- y ? ?", "mood c --- ? ? c", "test"])
+    == """
+      Not yet, whichever of your moods the robot is in.
+      From a, your chart predicts nothing wrong, but has no answer for this run:
+        good
+      From b, your chart predicts nothing wrong, but has no answer for this run:
+        good
+      {one_run_only}
+      Not drawn yet: x, y.
+      Your chart disagrees with the transcript at line 2.
+      {lookalike_line(3)}
+      """
 }
 
 test "a chart without the present face isn't charged for a test" {
