@@ -606,4 +606,8 @@ test "any chart gets a verdict, and its readings are never stale" (moves: List<M
   // A chart with the present face gets at least one run, which is indented.
   verdict = game.answer("test")
   expect verdict.contains("\n  ") == not game.notebook.chart.wearing(game.robot.face()).is_empty()
+
+  // Saying one run makes any others stale.
+  run_count = verdict.lines().count(line => line.starts_with("  "))
+  expect verdict.contains(one_run_only) == (run_count > 1)
 }

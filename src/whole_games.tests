@@ -325,6 +325,10 @@ fn verdict(edit model: Model, reply: [Text]) -> List<Text> {
 
 fn defeat(model: Model, reply: [Text]) -> List<Text> {
   var lines = runs(model, reply)
+  if model.possible().size > 1 {
+    lines.push("Each run starts from now, and is only for its own mood. Say one, and test again.")
+  }
+
   if lines.any(line => line.contains("has no answer")) { lines += undrawn(model.chart) }
   lines
 }
