@@ -50,10 +50,11 @@ None.
   and rival guesses that are drawn side by side win if any of them is right.
 - A chart can't win while a blank can be reached, but a blank predicts nothing. So a run exposes a
   chart only by making it predict the wrong face.
-- If a lost test has a run that the chart has no answer for, it lists the undrawn moods as `chart`
-  does, even those that no run meets.
-- If a test counts and is lost, its reply ends with one line that names the same disagreements with
-  the transcript as `chart` does, if there are any, and then any line on a missing lookalike.
+- If a test counts and is lost, its runs are followed by these lines, in order:
+  - how to use the runs, if there are several, even if they're spelled the same;
+  - the undrawn moods that `chart` lists, if the chart has no answer for some run, even those that no
+    run meets;
+  - the disagreements with the transcript that `chart` lists, if any, and any missing lookalike.
 - The line on a missing lookalike counts drawn moods, spare ones included. It comes just after the
   list of disagreements, or once after a line's remarks if any of their faces was unexpected.
 - A test doesn't show the face that the robot would really wear. The player has to say the run.

@@ -207,6 +207,7 @@ test "each mood that the robot could be in gets its own run" {
       bad bad
     From b, your chart ends this run on ~~~, and the robot won't:
       bad
+    {one_run_only}
     """
 }
 
@@ -239,6 +240,7 @@ test "a test that reports on several moods names the line once" {
       bad
     From b, your chart ends this run on -~-, and the robot won't:
       bad
+    {one_run_only}
     Your chart disagrees with the transcript at line 1.
     {lookalike_line(2)}
     """
@@ -497,7 +499,7 @@ test "one wrong arrow loses, and the printed run shows a face other than the pri
   verdict = game.play(["arrow my-{source} {remark.name} my-{wrong_target}", "test"])
   expect verdict.starts_with("Not yet")
 
-  var lines = verdict.lines()
+  var lines = verdict.lines().filter(line => line != one_run_only)
   if game.answer("chart").lines().filter_map(line => line.strip_prefix("It disagrees")) is [rest] {
     expect lines.pop() == "Your chart disagrees{rest}"
   }
@@ -522,6 +524,7 @@ test "the robot's own names on an unfinished chart aren't taken for its moods" {
       bad good joke
     From woeful, your chart ends this run on ---, and the robot won't:
       good
+    {one_run_only}
     """
   expect game.play(["arrow gallant joke peeved", "test"]) == """
     Not yet, whichever of your moods the robot is in.
@@ -529,6 +532,7 @@ test "the robot's own names on an unfinished chart aren't taken for its moods" {
       bad good joke
     From woeful, your chart ends this run on ---, and the robot won't:
       good
+    {one_run_only}
     """
   expect game.play(["arrow gallant joke gallant", "test"]) == """
     You win! Your chart behaves exactly like the robot, which has never felt so

@@ -258,6 +258,7 @@ fn flaws(chart: Chart, found: [Flaw]) -> Text {
 
   var lines: List<Text> = ["Not yet, whichever of your moods the robot is in."]
   for flaw in found { lines.push(flaw_text(chart, flaw)) }
+  lines.push("Each run starts from now, and is only for its own mood. Say one, and test again.")
   lines.join("\n")
 }
 
