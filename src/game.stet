@@ -25,6 +25,8 @@ pub unique type Game {
 }
   // The transcript has each remark that has moved the robot, and the face that it then wore.
   claim @robot.has_shown(@notebook.transcript)
+  // The number of moods that replies give is the one that the welcome does.
+  claim @notebook.robot_mood_count == @robot.secret.moods.size
   // No change to the chart or marks is missing from the history.
   claim @history.chart.has_rows_of(@notebook.chart) and @history.marks == @notebook.marks
   // Marks that are put back still fit, since the transcript only grows.
@@ -156,6 +158,18 @@ pub fn Game.answer(edit self, line: Str) -> Text {
     result.ends_with(views.clash_warning)
   }
 
+  // No change to the chart or marks leaves a clash unsaid.
+  spec old_chart = old @notebook.chart
+  claim if @notebook.is_clash()
+      and not (@notebook.chart.has_rows_of(old_chart) and @notebook.marks == before) {
+    result.ends_with(views.clash_warning) or result.ends_with(views.clash_reminder)
+  }
+
+  // And neither line is added when there's no clash.
+  claim if not @notebook.is_clash() {
+    views.with_clash_warning never called and views.with_clash_reminder never called
+  }
+
   // There's no way to win but by testing a chart that behaves like the robot.
   claim if @status is :won and old @status is not :won {
     asked is some(:test_chart) and any mood: Text { behaves_like(@robot, @notebook.chart, mood) }
@@ -247,6 +261,11 @@ pub fn Game.answer(edit self, line: Str) -> Text {
 }
 
 fn Game.obey(edit self, command: Command, line: Str) -> Text {
+  // The count of steps misses no change to the chart or marks.
+  claim if @history.step_count() == old @history.step_count() {
+    @notebook.chart.has_rows_of(old @notebook.chart) and @notebook.marks == old @notebook.marks
+  }
+
   reply: Text = match command {
     :nothing => ""
     :tell(run) => @notebook.record(@robot.listen(run))

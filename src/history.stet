@@ -74,6 +74,7 @@ pub spec fn History.has_noted(
 pub fn History.note(edit self, take line: Line, chart: Chart, marks: Marks) {
   claim @has_noted(old self, old line, chart, marks)
   claim @chart.has_rows_of(chart) and @marks == marks
+  claim @step_count() > old @step_count() or identical(self, old self)
   claim every transcript: Transcript {
     if (old self).fits(transcript) and are_fitting(marks, chart, transcript) { @fits(transcript) }
   }
