@@ -22,8 +22,9 @@ None.
 13. Marks never decide whether a chart wins, or which run exposes it.
 14. After an `undo`, my chart and marks are exactly as they were before the line that it names.
 15. An `undo` never lowers the number of tests or hints that a win reports.
-16. The lines that explain a reply, such as the one on a missing lookalike, tell me nothing of the
-    robot that the welcome and transcript haven't.
+16. The lines on a missing lookalike, a stray comma, undrawn moods, a lasting clash, remarks that
+    stay and how to use several runs tell me nothing of the robot that the welcome and transcript
+    haven't.
 17. If my marks clash after a line that changed my chart or marks, its reply says so. No reply says
     so when they don't.
 
