@@ -1,30 +1,12 @@
 import ./factory { MoodCount }
+import ./player { SmallMove, small_move }
+import ./playing { draw_secret, game_after, lookalike_line, one_run_only, play, stoic_game }
 import ./remark { Remark, spell }
-import ./samples { SmallName, stoic }
+import ./samples { stoic_robot }
 import ./trail
 
-fn new_game() -> Game {
-  Game.new(Robot.of(stoic(), "calm") else panic("the chart is fair"))
-}
-
-fn game_with_seed_7() -> Game { Game.new(factory.build(4, 7)) }
-
-// Types each line, and returns the answer to the last.
-fn Game.play(edit self, lines: [Str]) -> Text {
-  var answer = ""
-  for line in lines { answer = @answer(line) }
-  answer
-}
-
-fn lookalike_line(drawn_count: Int) -> Text {
-  "A missing lookalike may be to blame: the robot has 4 moods, and your chart has {drawn_count}."
-}
-
-const one_run_only =
-  "Each run starts from now, and is only for its own mood. Say one, and test again."
-
 test "the welcome shows the number of moods and the first face" {
-  welcome = Game.new(factory.build(4, 7)).welcome()
+  welcome = game_after([]).welcome()
   expect welcome.contains("It has 4 moods") and welcome.contains("|  -   ~   -  |")
   expect welcome.ends_with("\n   0        -~-")
 
@@ -33,7 +15,7 @@ test "the welcome shows the number of moods and the first face" {
 }
 
 test "help lists each command" {
-  var game = new_game()
+  var game = stoic_game()
   command = each(
     "good, bad, joke",
     "log",
@@ -56,12 +38,12 @@ test "help lists each command" {
 }
 
 test "each remark adds a line, and carries on from the last" {
-  var game = new_game()
-  expect game.play(["bad", "bad bad"]) == """
+  var game = stoic_game()
+  expect play(edit game, ["bad", "bad bad"]) == """
        2  bad   ---  "The jigsaw is one piece short."
        3  bad   ~~~  "I waved back, and it wasn't at me."
     """
-  expect game.play(["good", "log"]) == """
+  expect play(edit game, ["good", "log"]) == """
     line  said  face  on your chart
        0        ---   ?
        1  bad   ---   ?
@@ -72,14 +54,14 @@ test "each remark adds a line, and carries on from the last" {
 }
 
 test "a mistake leaves the robot where it was" {
-  var game = new_game()
+  var game = stoic_game()
   expect game.answer("bad luck")
     == `I don't follow "bad luck". Say good, bad or joke, or ask for help.`
   expect game.robot.path == ["calm"]
 }
 
 test "a comma between remarks needs no space" {
-  var game = game_with_seed_7()
+  var game = game_after([])
   expect game.answer("good,bad") == """
        1  good  -~-  "The lemon tree has made a lemon."
        2  bad   ---  "The jigsaw is one piece short."
@@ -104,7 +86,7 @@ test "a comma between remarks needs no space" {
 }
 
 test "a drawing mistake says what's wrong" {
-  var game = new_game()
+  var game = stoic_game()
   expect game.answer("mood a :-)")
     == `":-)" isn't a face. A face is three of - ^ / \ ~, such as /^\.`
   expect game.answer("arrow a pun b") == `"pun" isn't a remark. The remarks are good, bad and joke.`
@@ -113,7 +95,7 @@ test "a drawing mistake says what's wrong" {
 }
 
 test "a name that begins or ends with a comma is refused, and changes nothing" {
-  var game = game_with_seed_7()
+  var game = game_after([])
   advice = "can't be a name. Leave out the comma."
   expect game.answer("mood e -~- e, p, e") == "\"e,\" {advice}"
   expect game.answer("mood ,e -~-") == "\",e\" {advice}"
@@ -129,10 +111,10 @@ test "a name that begins or ends with a comma is refused, and changes nothing" {
 }
 
 test "the chart is shown as it's drawn" {
-  var game = new_game()
+  var game = stoic_game()
   expect game.answer("chart") == "Your chart is empty. Draw a mood with: mood NAME FACE"
   expect game.answer("arrow flat good flat") == "Your chart has no mood called flat."
-  expect game.play(["mood flat ---", "mood teary ~~~ flat ? oops", "arrow flat bad teary"])
+  expect play(edit game, ["mood flat ---", "mood teary ~~~ flat ? oops", "arrow flat bad teary"])
     == "flat wears ---   good -> ?   bad -> teary   joke -> ?"
   expect game.answer("chart") == """
     mood   face  good  bad    joke
@@ -145,39 +127,39 @@ test "the chart is shown as it's drawn" {
 }
 
 test "the chart is held against the transcript, as either one changes" {
-  var game = new_game()
-  expect game.play(["mood flat --- flat flat flat", "bb", "bad"]) == """
+  var game = stoic_game()
+  expect play(edit game, ["mood flat --- flat flat flat", "bb", "bad"]) == """
        3  bad   ~~~  "I waved back, and it wasn't at me."
                 Your chart didn't expect that face.
     {lookalike_line(1)}
     No mood on your chart wears the robot's present face.
     """
-  expect game.play(["mood teary ~~~", "chart"]).ends_with("""
+  expect play(edit game, ["mood teary ~~~", "chart"]).ends_with("""
     It disagrees with the transcript at line 3.
     {lookalike_line(2)}
     By your chart, the robot is now teary.
     """)
   expect game.answer("log").ends_with("   3  bad   ~~~   teary (unexpected)")
-  expect game.play(["mood edgy --- ? teary ?", "arrow flat bad ?", "log"]).ends_with("""
+  expect play(edit game, ["mood edgy --- ? teary ?", "arrow flat bad ?", "log"]).ends_with("""
        2  bad   ---   flat or edgy
        3  bad   ~~~   teary
     """)
 }
 
 test "a game from a wrong chart to a win" {
-  var game = new_game()
-  expect game.play(["mood a --- a a a", "mood d ~~~ a d d", "test"]) == """
+  var game = stoic_game()
+  expect play(edit game, ["mood a --- a a a", "mood d ~~~ a d d", "test"]) == """
     Not yet. From a, your chart ends this run on ---, and the robot won't:
       bad bad bad
     """
-  expect game.play([
+  expect play(edit game, [
     "bad bad bad", "mood a --- a b a", "mood b --- a c b", "mood c --- a d ?", "test",
   ]) == """
     Not yet. From d, your chart predicts nothing wrong, but has no answer for this run:
       good bad bad joke
     """
   expect game.status == :playing
-  expect game.play(["arrow c joke a", "test"]) == """
+  expect play(edit game, ["arrow c joke a", "test"]) == """
     You win! Your chart behaves exactly like the robot, which has never felt so
     understood. It took 3 remarks, 3 tests and 0 hints.
 
@@ -200,8 +182,8 @@ test "a game from a wrong chart to a win" {
 }
 
 test "each mood that the robot could be in gets its own run" {
-  var game = new_game()
-  expect game.play(["mood a --- a b a", "mood b --- a c b", "mood c ~~~", "test"]) == """
+  var game = stoic_game()
+  expect play(edit game, ["mood a --- a b a", "mood b --- a c b", "mood c ~~~", "test"]) == """
     Not yet, whichever of your moods the robot is in.
     From a, your chart ends this run on ~~~, and the robot won't:
       bad bad
@@ -212,28 +194,29 @@ test "each mood that the robot could be in gets its own run" {
 }
 
 test "a lost test names a line that the chart disagrees with, even behind blanks" {
-  var game = game_with_seed_7()
-  expect game.play(["good bad", "mood dreamy -~- ? dreamy ?", "test"])
+  var game = game_after([])
+  expect play(edit game, ["good bad", "mood dreamy -~- ? dreamy ?", "test"])
     == "The robot wears --- right now, and no mood on your chart does. Draw one first."
-  expect game.play(["mood flat ---", "test"]) == """
+  expect play(edit game, ["mood flat ---", "test"]) == """
     Not yet. From flat, your chart predicts nothing wrong, but has no answer for this run:
       good
     Your chart disagrees with the transcript at line 2.
     {lookalike_line(2)}
     """
-  expect game.play(["arrow dreamy bad flat", "test"]) == """
+  expect play(edit game, ["arrow dreamy bad flat", "test"]) == """
     Not yet. From flat, your chart predicts nothing wrong, but has no answer for this run:
       good
     """
 }
 
 test "a test that reports on several moods names the line once" {
-  var game = game_with_seed_7()
-  expect game.play(["bad joke bad", "mood a -~- a a a", "mood b -~- b b b", "chart"]).ends_with("""
-    It disagrees with the transcript at line 1.
-    {lookalike_line(2)}
-    By your chart, the robot is now a or b.
-    """)
+  var game = game_after([])
+  expect play(edit game, ["bad joke bad", "mood a -~- a a a", "mood b -~- b b b", "chart"])
+    .ends_with("""
+      It disagrees with the transcript at line 1.
+      {lookalike_line(2)}
+      By your chart, the robot is now a or b.
+      """)
   expect game.answer("test") == """
     Not yet, whichever of your moods the robot is in.
     From a, your chart ends this run on -~-, and the robot won't:
@@ -247,12 +230,13 @@ test "a test that reports on several moods names the line once" {
 }
 
 test "a lost test names every line that chart does" {
-  var game = game_with_seed_7()
-  expect game.play(["bad joke good", "mood a -~- a a a", "mood f --- f f f", "chart"]).ends_with("""
-    It disagrees with the transcript at lines 1, 2, 3.
-    {lookalike_line(2)}
-    By your chart, the robot is now f.
-    """)
+  var game = game_after([])
+  expect play(edit game, ["bad joke good", "mood a -~- a a a", "mood f --- f f f", "chart"])
+    .ends_with("""
+      It disagrees with the transcript at lines 1, 2, 3.
+      {lookalike_line(2)}
+      By your chart, the robot is now f.
+      """)
   expect game.answer("test") == """
     Not yet. From f, your chart ends this run on ---, and the robot won't:
       good
@@ -262,8 +246,8 @@ test "a lost test names every line that chart does" {
 }
 
 test "a disagreement may be blamed on a lookalike, while the chart has too few moods" {
-  var game = game_with_seed_7()
-  expect game.play(["mood a -~- a ? ?", "bad joke good"]) == """
+  var game = game_after([])
+  expect play(edit game, ["mood a -~- a ? ?", "bad joke good"]) == """
        1  bad   ---  "A goose has taken my parking space."
        2  joke  -~-  "I said her eyebrows were too high. She looked surprised."
        3  good  ---  "The cat came back, and brought a friend."
@@ -279,13 +263,13 @@ test "a disagreement may be blamed on a lookalike, while the chart has too few m
     No mood on your chart wears the robot's present face.
     """
   expect game.answer("log").ends_with("   3  good  ---   ? (unexpected)")
-  expect game.play(["mood p ---", "test"]) == """
+  expect play(edit game, ["mood p ---", "test"]) == """
     Not yet. From p, your chart predicts nothing wrong, but has no answer for this run:
       good
     Your chart disagrees with the transcript at line 3.
     {lookalike_line(2)}
     """
-  expect game.play(["mood g ~~~", "mood w -~-", "chart"]) == """
+  expect play(edit game, ["mood g ~~~", "mood w -~-", "chart"]) == """
     mood  face  good  bad  joke
     a     -~-   a     ?    ?
     p     ---   ?     ?    ?
@@ -296,18 +280,19 @@ test "a disagreement may be blamed on a lookalike, while the chart has too few m
 }
 
 test "a line of remarks blames a lookalike once, and goes only by the two counts" {
-  var game = game_with_seed_7()
-  expect game.play(["mood a -~- a a a", "mood b --- b b b", "mood c ~~~", "bad joke good"]) == """
-       1  bad   ---  "A goose has taken my parking space."
-                Your chart didn't expect that face.
-       2  joke  -~-  "I said her eyebrows were too high. She looked surprised."
-                Your chart didn't expect that face.
-       3  good  ---  "The cat came back, and brought a friend."
-                Your chart didn't expect that face.
-    {lookalike_line(3)}
-    By your chart, the robot is now b.
-    """
-  expect game.play(["mood d ^^^", "good"]) == """
+  var game = game_after([])
+  expect play(edit game, ["mood a -~- a a a", "mood b --- b b b", "mood c ~~~", "bad joke good"])
+    == """
+         1  bad   ---  "A goose has taken my parking space."
+                  Your chart didn't expect that face.
+         2  joke  -~-  "I said her eyebrows were too high. She looked surprised."
+                  Your chart didn't expect that face.
+         3  good  ---  "The cat came back, and brought a friend."
+                  Your chart didn't expect that face.
+      {lookalike_line(3)}
+      By your chart, the robot is now b.
+      """
+  expect play(edit game, ["mood d ^^^", "good"]) == """
        4  good  ~~~  "Tomorrow's meeting is canceled."
                 Your chart didn't expect that face.
     By your chart, the robot is now c.
@@ -315,69 +300,71 @@ test "a line of remarks blames a lookalike once, and goes only by the two counts
 }
 
 test "a lost test names the undrawn moods, if the chart has no answer for a run" {
-  var game = game_with_seed_7()
-  expect game.play([
+  var game = game_after([])
+  expect play(edit game, [
     "bad", "mood e -~- E p e", "mood p --- g g w", "mood g ~~~ w p g", "mood w -~- p e e", "test",
   ]) == """
     Not yet. From p, your chart predicts nothing wrong, but has no answer for this run:
       joke bad good
     Not drawn yet: E.
     """
-  expect game.play(["arrow g joke p", "test"]) == """
+  expect play(edit game, ["arrow g joke p", "test"]) == """
     Not yet. From p, your chart ends this run on ---, and the robot won't:
       good joke
     """
-  expect game.play(["arrow g joke g", "arrow e good e", "test"])
+  expect play(edit game, ["arrow g joke g", "arrow e good e", "test"])
     .contains("It took 1 remark, 3 tests and 0 hints.")
 }
 
 test "several runs are followed by how to use them, and then by the rest of a lost test" {
-  var game = game_with_seed_7()
-  expect game.play(["mood a -~- a a a", "mood b -~- a c c", "mood c --- a a a", "test"]) == """
-    Not yet, whichever of your moods the robot is in.
-    From a, your chart ends this run on -~-, and the robot won't:
-      bad
-    From b, your chart ends this run on ---, and the robot won't:
-      joke
-    {one_run_only}
-    """
-  expect game.play(["bad joke", "mood a -~- x ? ?", "mood b -~- y ? ?", "mood c --- ? ? c", "test"])
+  var game = game_after([])
+  expect play(edit game, ["mood a -~- a a a", "mood b -~- a c c", "mood c --- a a a", "test"])
     == """
       Not yet, whichever of your moods the robot is in.
-      From a, your chart predicts nothing wrong, but has no answer for this run:
-        good
-      From b, your chart predicts nothing wrong, but has no answer for this run:
-        good
+      From a, your chart ends this run on -~-, and the robot won't:
+        bad
+      From b, your chart ends this run on ---, and the robot won't:
+        joke
       {one_run_only}
-      Not drawn yet: x, y.
-      Your chart disagrees with the transcript at line 2.
-      {lookalike_line(3)}
       """
+  expect play(edit game, [
+    "bad joke", "mood a -~- x ? ?", "mood b -~- y ? ?", "mood c --- ? ? c", "test",
+  ]) == """
+    Not yet, whichever of your moods the robot is in.
+    From a, your chart predicts nothing wrong, but has no answer for this run:
+      good
+    From b, your chart predicts nothing wrong, but has no answer for this run:
+      good
+    {one_run_only}
+    Not drawn yet: x, y.
+    Your chart disagrees with the transcript at line 2.
+    {lookalike_line(3)}
+    """
 }
 
 test "a chart without the present face isn't charged for a test" {
-  var game = new_game()
-  expect game.play(["mood a ~~~ a a a", "test"])
+  var game = stoic_game()
+  expect play(edit game, ["mood a ~~~ a a a", "test"])
     == "The robot wears --- right now, and no mood on your chart does. Draw one first."
   expect game.test_count == 0
 }
 
 test "giving up shows the answer and ends the game" {
-  var game = new_game()
+  var game = stoic_game()
   expect game.answer("reveal").contains("brittle  ---   calm  sad      calm")
   expect game.status == :left
 }
 
 test "hints point at the transcript" {
-  var game = new_game()
+  var game = stoic_game()
   expect game.answer("hint")
     .starts_with("The robot's present mood has a lookalike, which you haven't")
-  expect game.play(["bad", "hint"]) == """
+  expect play(edit game, ["bad", "hint"]) == """
     The robot's present mood has a lookalike, last seen at line 0.
     This run ends on ~~~ from that mood, but on --- from its lookalike:
       bad bad
     """
-  expect game.play(["bad bad", "hint"]) == """
+  expect play(edit game, ["bad bad", "hint"]) == """
     No other mood wears the robot's present face, so first say:
       good
     The mood that this leads to has a lookalike, last seen at line 2.
@@ -388,29 +375,31 @@ test "hints point at the transcript" {
 }
 
 test "two moods on the chart are told apart by the chart alone" {
-  var game = new_game()
-  _ = game.play(["mood a --- a b a", "mood b --- a c b", "mood c ^^^ c c c", "mood d --- a b ?"])
+  var game = stoic_game()
+  _ = play(edit game, [
+    "mood a --- a b a", "mood b --- a c b", "mood c ^^^ c c c", "mood d --- a b ?",
+  ])
   expect game.answer("apart a b")
     == "By your chart, this run ends on --- from a, but on ^^^ from b:\n  bad"
   expect game.answer("apart a c") == "Their faces already tell a from c."
   expect game.answer("apart a d")
     == "Nothing on your chart tells a from d yet. It has no answer for this run:\n  joke"
-  expect game.play(["arrow d joke a", "apart a d"])
+  expect play(edit game, ["arrow d joke a", "apart a d"])
     == "By your chart, nothing tells a from d. They're one mood."
   expect game.answer(each("apart a e", "apart e a")) == "Your chart has no mood called e."
 }
 
 test "blanks don't count once both moods have been led to the same one" {
-  var game = game_with_seed_7()
-  _ = game.play([`mood a /^\ c c c`, `mood b /^\ c c c`, "mood c ---"])
+  var game = game_after([])
+  _ = play(edit game, [`mood a /^\ c c c`, `mood b /^\ c c c`, "mood c ---"])
   (left, right) = each(("a", "b"), ("a", "a"), ("c", "c"))
   expect game.answer("apart {left} {right}")
     == "By your chart, nothing tells {left} from {right}. They're one mood."
 }
 
 test "apart passes over a nearer blank that can't matter, for one that can" {
-  var game = game_with_seed_7()
-  _ = game.play([
+  var game = game_after([])
+  _ = play(edit game, [
     `mood a /^\ c c d`,
     `mood b /^\ c c e`,
     "mood c ---",
@@ -420,20 +409,11 @@ test "apart passes over a nearer blank that can't matter, for one that can" {
 
   not_yet = "Nothing on your chart tells a from b yet. It has no answer for this run:\n  joke bad"
   expect game.answer("apart a b") == not_yet
-  expect game.play(["arrow d bad z", "arrow e bad z", "apart a b"]) == not_yet
-  expect game.play(["mood z ^^^", "apart a b"])
+  expect play(edit game, ["arrow d bad z", "arrow e bad z", "apart a b"]) == not_yet
+  expect play(edit game, ["mood z ^^^", "apart a b"])
     == "By your chart, nothing tells a from b. They're one mood."
-  expect game.play(["arrow e bad c", "apart a b"])
+  expect play(edit game, ["arrow e bad c", "apart a b"])
     == "By your chart, this run ends on ^^^ from a, but on --- from b:\n  joke bad"
-}
-
-// Types out the robot's secret chart, under other names.
-fn Game.copy_secret(edit self) {
-  secret = copy @robot.secret
-  for name, mood in secret.moods {
-    arrows = Remark.all.map(remark => "my-{mood.arrow(remark) else panic("none is blank")}")
-    _ = @answer("mood my-{name} {mood.face} {arrows.join(" ")}")
-  }
 }
 
 test "a chart whose arrows are all right is never blamed without a word on what it lacks" (
@@ -442,9 +422,10 @@ test "a chart whose arrows are all right is never blamed without a word on what 
   is_missing: [Bool; 8],
   runs: List<List<Remark>>,
 ) {
-  var game = Game.new(factory.build(mood_count, seed))
-  game.copy_secret()
-  for at, name in game.robot.secret.moods.keys() {
+  robot = factory.build(mood_count, seed)
+  var game = Game.new(robot)
+  draw_secret(edit game, robot)
+  for at, name in robot.secret.moods.keys() {
     if is_missing[at] { _ = game.answer("erase my-{name}") }
   }
 
@@ -460,9 +441,10 @@ test "the robot's own chart wins, after any conversation" (
   seed: Int,
   run: List<Remark>,
 ) {
-  var game = Game.new(factory.build(mood_count, seed))
+  robot = factory.build(mood_count, seed)
+  var game = Game.new(robot)
   _ = game.answer(spell(run))
-  game.copy_secret()
+  draw_secret(edit game, robot)
   expect game.answer("test").starts_with("You win!")
 }
 
@@ -473,12 +455,13 @@ test "one slip in a name loses, and the reply shows the slip" (
   from: u8,
   remark: Remark,
 ) {
-  var game = Game.new(factory.build(mood_count, seed))
+  robot = factory.build(mood_count, seed)
+  var game = Game.new(robot)
   _ = game.answer(spell(run))
-  game.copy_secret()
-  source = game.robot.secret.moods.key_at(Int(from) % mood_count)
-  target = game.robot.secret.next(source, remark) else panic("none is blank")
-  verdict = game.play(["arrow my-{source} {remark.name} My-{target}", "test"])
+  draw_secret(edit game, robot)
+  source = robot.secret.moods.key_at(Int(from) % mood_count)
+  target = robot.secret.next(source, remark) else panic("none is blank")
+  verdict = play(edit game, ["arrow my-{source} {remark.name} My-{target}", "test"])
   expect verdict.starts_with("Not yet") and verdict.lines().has("Not drawn yet: My-{target}.")
 }
 
@@ -489,14 +472,15 @@ test "one wrong arrow loses, and the printed run shows a face other than the pri
   from: u8,
   remark: Remark,
 ) {
-  var game = Game.new(factory.build(mood_count, seed))
+  robot = factory.build(mood_count, seed)
+  var game = Game.new(robot)
   _ = game.answer(spell(run))
-  game.copy_secret()
-  names = game.robot.secret.moods.keys()
+  draw_secret(edit game, robot)
+  names = robot.secret.moods.keys()
   source = names[Int(from) % names.size]
-  right_target = game.robot.secret.next(source, remark)
+  right_target = robot.secret.next(source, remark)
   wrong_target = names.first_where(name => right_target != name) else panic("there are several")
-  verdict = game.play(["arrow my-{source} {remark.name} my-{wrong_target}", "test"])
+  verdict = play(edit game, ["arrow my-{source} {remark.name} my-{wrong_target}", "test"])
   expect verdict.starts_with("Not yet")
 
   var lines = verdict.lines().filter(line => line != one_run_only)
@@ -511,8 +495,8 @@ test "one wrong arrow loses, and the printed run shows a face other than the pri
 }
 
 test "the robot's own names on an unfinished chart aren't taken for its moods" {
-  var game = game_with_seed_7()
-  expect game.play([
+  var game = game_after([])
+  expect play(edit game, [
     "mood earnest -~- earnest peeved earnest",
     "mood peeved --- gallant gallant woeful",
     "mood gallant ~~~ woeful peeved ?",
@@ -526,7 +510,7 @@ test "the robot's own names on an unfinished chart aren't taken for its moods" {
       good
     {one_run_only}
     """
-  expect game.play(["arrow gallant joke peeved", "test"]) == """
+  expect play(edit game, ["arrow gallant joke peeved", "test"]) == """
     Not yet, whichever of your moods the robot is in.
     From earnest, your chart ends this run on ---, and the robot won't:
       bad good joke
@@ -534,7 +518,7 @@ test "the robot's own names on an unfinished chart aren't taken for its moods" {
       good
     {one_run_only}
     """
-  expect game.play(["arrow gallant joke gallant", "test"]) == """
+  expect play(edit game, ["arrow gallant joke gallant", "test"]) == """
     You win! Your chart behaves exactly like the robot, which has never felt so
     understood. It took 0 remarks, 3 tests and 0 hints.
 
@@ -555,55 +539,22 @@ test "the robot's own names on an unfinished chart aren't taken for its moods" {
     """
 }
 
-type EarlyLine = Int where 0 <= it <= 3
-
-type Move =
-  | say(Remark)
-  | draw(SmallName, is_sad: Bool)
-  | arrow(SmallName, Remark, SmallName)
-  | erase(SmallName)
-  | apart(SmallName, SmallName)
-  | mark(line: EarlyLine, SmallName)
-  | deduce
-  | fill
-  | undo
-  | chart
-  | log
-  | noise(Text)
-
-fn Move.line(self) -> Text {
-  match self {
-    :say(remark) => remark.name
-    :draw(mood, is_sad) => "mood {mood.name} {if is_sad { "~~~" } else { "---" }}"
-    :arrow(from, remark, to) => "arrow {from.name} {remark.name} {to.name}"
-    :erase(mood) => "erase {mood.name}"
-    :apart(left, right) => "apart {left.name} {right.name}"
-    :mark(line, mood) => "mark {line} {mood.name}"
-    :deduce => "deduce"
-    :fill => "fill"
-    :undo => "undo"
-    :chart => "chart"
-    :log => "log"
-    :noise(text) => "mood {text}"
-  }
-}
-
-test "lookalikes give the same answers until their eyebrows differ" (moves: List<Move>) {
-  var first = new_game()
-  var second = Game.new(Robot.of(stoic(), "tense") else panic("the chart is fair"))
+test "lookalikes give the same answers until their eyebrows differ" (moves: List<SmallMove>) {
+  var first = stoic_game()
+  var second = Game.new(stoic_robot("tense"))
   expect first.welcome() == second.welcome()
   for move in moves {
-    first_answer = first.answer(move.line())
-    second_answer = second.answer(move.line())
+    first_answer = first.answer(small_move(move).line())
+    second_answer = second.answer(small_move(move).line())
     if first.robot.face() != second.robot.face() { return }
     expect first_answer == second_answer
   }
 }
 
-test "any chart gets a verdict, and its readings are never stale" (moves: List<Move>) {
-  var game = new_game()
+test "any chart gets a verdict, and its readings are never stale" (moves: List<SmallMove>) {
+  var game = stoic_game()
   for move in moves {
-    _ = game.answer(move.line())
+    _ = game.answer(small_move(move).line())
     expect game.notebook.readings == trail.follow(game.notebook.chart, game.notebook.transcript)
   }
 

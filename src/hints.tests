@@ -1,8 +1,8 @@
 import ./factory { MoodCount }
-import ./samples { stoic }
+import ./samples { stoic_robot }
 
 fn stoic_after(run: [Remark]) -> Robot {
-  var robot = Robot.of(stoic(), "calm") else panic("the chart is fair")
+  var robot = stoic_robot("calm")
   for remark in run { robot.hear(remark) }
   robot
 }

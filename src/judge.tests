@@ -1,6 +1,4 @@
-import ./samples { chart_of, stoic }
-
-fn stoic_robot(mood: Str) -> Robot { Robot.of(stoic(), mood) else panic("the chart is fair") }
+import ./samples { chart_of, stoic_robot }
 
 test "names and their order don't matter, even if they're the robot's own, swapped" {
   chart = chart_of([

@@ -3,15 +3,7 @@ import ./factory { MoodCount }
 import ./game { Game }
 import ./model { Model }
 import ./player { guessing_moves, with_undos }
-
-const warning = "Your marks now clash. Type deduce to see how."
-const reminder = "Your marks still clash. Type deduce to see how."
-
-fn game_after(lines: [Str]) -> Game {
-  var game = Game.new(factory.build(4, 7))
-  for line in lines { _ = game.answer(line) }
-  game
-}
+import ./playing { game_after, reminder, warning }
 
 test "a mark is refused for its first fault, and nothing changes" {
   var game = game_after(["gbj", "mood calm -~-", "mood 2 ---"])

@@ -2,6 +2,7 @@
 import random
 import ./model { Model, Row, Sheet }
 import ./remark { Remark }
+import ./samples { SmallName }
 
 pub type Move =
   | say(List<Remark>)
@@ -146,4 +147,38 @@ pub fn guessing_moves(robot: Model, seed: Int, count: Size) -> List<Move> {
   }
 
   moves
+}
+
+type EarlyLine = Int where 0 <= it <= 3
+
+// A test generates these in place of moves, whose names and faces would seldom be valid or meet.
+pub type SmallMove =
+  | say(Remark)
+  | face(SmallName, is_sad: Bool)
+  | arrow(SmallName, Remark, SmallName)
+  | erase(SmallName)
+  | apart(SmallName, SmallName)
+  | mark(line: EarlyLine, SmallName)
+  | deduce
+  | fill
+  | undo
+  | chart
+  | log
+  | noise(Text)
+
+pub fn small_move(move: SmallMove) -> Move {
+  match move {
+    :say(remark) => :say([remark])
+    :face(mood, is_sad) => :face(mood.name, if is_sad { "~~~" } else { "---" })
+    :arrow(from, remark, to) => :arrow(from.name, remark, to.name)
+    :erase(mood) => :erase(mood.name)
+    :apart(left, right) => :apart(left.name, right.name)
+    :mark(line, mood) => :mark([line], mood.name)
+    :deduce => :deduce
+    :fill => :fill
+    :undo => :undo
+    :chart => :chart
+    :log => :log
+    :noise(text) => :mistake("mood {text}")
+  }
 }

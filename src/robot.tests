@@ -1,7 +1,7 @@
-import ./samples { chart_of, face_of, stoic }
+import ./samples { chart_of, face_of, stoic, stoic_robot }
 
 test "the robot carries on from wherever the last remark left it" {
-  var robot = Robot.of(stoic(), "tense") else panic("the chart is fair")
+  var robot = stoic_robot("tense")
   robot.hear(:bad)
   expect robot.face() == face_of("---")
   robot.hear(:bad)

@@ -1,7 +1,8 @@
-// Charts for the tests of several modules.
+// Charts and robots for the tests of several modules.
 import ./chart { Chart, Mood }
 import ./face { Face }
 import ./remark { Remark }
+import ./robot { Robot }
 
 pub fn face_of(word: Str) -> Face { Face.parse(word) else panic("the test's face is valid") }
 
@@ -34,6 +35,8 @@ pub fn stoic() -> Chart {
     "sad ~~~ calm sad sad",
   ])
 }
+
+pub fn stoic_robot(mood: Str) -> Robot { Robot.of(stoic(), mood) else panic("the chart is fair") }
 
 // Generated charts use few names and faces, so that lookalikes and long agreements are common.
 pub type SmallName = a | b | c

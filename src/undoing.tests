@@ -1,15 +1,7 @@
 // Games with undo, against the robot with 4 moods and seed 7.
-import ./factory
-import ./game { Game }
+import ./playing { game_after, play, warning }
 
-const warning = "Your marks now clash. Type deduce to see how."
 const remarks_stay = "Remarks can't be unsaid, so the transcript stays."
-
-fn game_after(lines: [Str]) -> Game {
-  var game = Game.new(factory.build(4, 7))
-  for line in lines { _ = game.answer(line) }
-  game
-}
 
 test "an erased mood comes back in its old row, with its marks and the arrows to it" {
   var game = game_after([
@@ -181,10 +173,7 @@ test "remarks are passed over, and the robot stays where they left it" {
 test "an undo that passes over a remark says that it stays" {
   var game = game_after(["bad"])
   expect game.answer("undo") == "Nothing to undo.\n{remarks_stay}"
-  for line in ["mood calm -~- calm ? ?", "mark 0 calm", "joke", "mood flat ---"] {
-    _ = game.answer(line)
-  }
-
+  _ = play(edit game, ["mood calm -~- calm ? ?", "mark 0 calm", "joke", "mood flat ---"])
   expect game.answer("undo") == "Took back: mood flat ---"
   expect game.answer("undo") == "Took back: mark 0 calm\n{remarks_stay}"
   expect game.answer("log") == """

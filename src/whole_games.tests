@@ -4,6 +4,7 @@ import ./factory { MoodCount }
 import ./game { Game }
 import ./model { Contrast, Earlier, Model, Row, Sheet, contrast }
 import ./player { Move, guessing_moves, random_moves, right_moves, with_undos }
+import ./playing { game_after }
 import ./remark { Remark }
 import ./robot { Robot }
 import ./samples { all_runs }
@@ -476,7 +477,7 @@ data Sketch { is_sad: Bool, arrows: [Name?; 3] }
 test "apart calls two moods one just when no way of finishing the chart tells them apart" (
   sketches: [Sketch; 4],
 ) {
-  var game = Game.new(factory.build(4, 7)), chart = Sheet {}
+  var game = game_after([]), chart = Sheet {}
   for at, sketch in sketches {
     row = Row {
       name: Name.all[at].name,
