@@ -1,12 +1,7 @@
 #!/bin/sh
 # Plays the built program, $PROGRAM, with long transcripts that are marked throughout.
 set -eu
-
-expect_text() {
-  grep -qF -- "$1" out || { echo "expected '$1', but got: $(tail -n 20 out)"; exit 1; }
-}
-
-play() { "$PROGRAM" --moods 8 --seed 5 > out; }
+. "$(dirname "$0")/helpers.sh"
 
 # Writes this many remarks to talk, the robot's chart to secret, and its mood and face at each line
 # to path.
@@ -14,9 +9,9 @@ converse() {
   awk -v count="$1" 'BEGIN {
     for (i = 0; i < count; i++) { x = (75 * x + 74) % 65537; print substr("gbj", x % 3 + 1, 1) }
   }' > talk
-  echo reveal | play
-  awk 'is_in_chart && NF == 5; $1 == "mood" && $2 == "face" { is_in_chart = 1 }' out > secret
-  awk -v mood="$(sed -n 's/.* began \([a-z]*\),.*/\1/p' out)" '
+  reveal_robot --moods 8 --seed 5 > robot
+  tail -n +2 robot > secret
+  awk -v mood="$(head -n 1 robot)" '
     NR == FNR { face[$1] = $2; to[$1 "g"] = $3; to[$1 "b"] = $4; to[$1 "j"] = $5; next }
     FNR == 1 { print 0, mood, face[mood] }
     { mood = to[mood $1]; print FNR, mood, face[mood] }' secret talk > path

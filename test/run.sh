@@ -1,10 +1,7 @@
 #!/bin/sh
 # Plays the built program, $PROGRAM, through a pipe. It runs in an empty folder.
 set -eu
-
-expect_text() {
-  grep -qF -- "$1" out || { echo "expected '$1', but got: $(tail -n 20 out)"; exit 1; }
-}
+. "$(dirname "$0")/helpers.sh"
 
 "$PROGRAM" --help > out
 expect_text usage
@@ -25,14 +22,12 @@ expect_text 'eyebrows: '
 draw_answer() {
   copies=$1
   shift
-  echo reveal | "$PROGRAM" "$@" | awk -v copies="$copies" '
-    is_in_chart && NF == 5 {
-      for (i = 0; i < copies; i++) {
-        n = (i + 1) % copies
-        print "mood", $1 i, $2, $3 n, $4 n, $5 n
-      }
+  reveal_robot "$@" | tail -n +2 | awk -v copies="$copies" '{
+    for (i = 0; i < copies; i++) {
+      n = (i + 1) % copies
+      print "mood", $1 i, $2, $3 n, $4 n, $5 n
     }
-    $1 == "mood" && $2 == "face" { is_in_chart = 1 }'
+  }'
 }
 
 # What one game reveals wins the next, for every size of robot.
@@ -47,10 +42,9 @@ done
   draw_answer 1 --moods 8 --seed 5
   awk 'BEGIN { for (i = 0; i < 20000; i++) print "good bad joke joke bad" }'
   printf 'log\nchart\nhint\ntest\n'
-} | "$PROGRAM" --moods 8 --seed 5 > out
+} | play
 expect_text 'It took 100,000 remarks, 1 test and 1 hint.'
 
 # And with a far larger chart, of 800 moods.
-{ echo gbjjbg; draw_answer 100 --moods 8 --seed 5; printf 'log\nchart\ntest\n'; } |
-  "$PROGRAM" --moods 8 --seed 5 > out
+{ echo gbjjbg; draw_answer 100 --moods 8 --seed 5; printf 'log\nchart\ntest\n'; } | play
 expect_text 'You win!'

@@ -2,16 +2,12 @@
 # Players pass seeds on, so each has to give the robot that it always has. If this fails, mend the
 # factory and leave the checksums as they are.
 set -eu
+. "$(dirname "$0")/helpers.sh"
 
-# Prints each robot's first mood and its chart, without the wording or the spacing around them.
 robots() {
   for seed in $(seq 0 99) 999999 1000000 4294967296 9223372036854775807 -1 -9223372036854775808; do
-    echo reveal | "$PROGRAM" --moods "$1" --seed "$seed"
-  done | awk '
-    /^\(To meet/ { is_in_chart = 0 }
-    match($0, /began [a-z]+/) { print substr($0, RSTART + 6, RLENGTH - 6) }
-    is_in_chart && NF == 5 { print $1, $2, $3, $4, $5 }
-    $1 == "mood" && $2 == "face" { is_in_chart = 1 }'
+    reveal_robot --moods "$1" --seed "$seed"
+  done
 }
 
 expect_robots() {

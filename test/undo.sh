@@ -1,8 +1,7 @@
 #!/bin/sh
 # Plays the built program, $PROGRAM, and takes back far more lines than anyone would type.
 set -eu
-
-play() { "$PROGRAM" --moods 8 --seed 5 > out; }
+. "$(dirname "$0")/helpers.sh"
 
 # Each line of the file `changes` changes something. Taking them all back has to name each in turn,
 # and leave the chart and the log as the file `start` did.
