@@ -4,7 +4,7 @@ import ./chart { Mood }
 import ./compare { Pair }
 import ./drawing { Change }
 import ./face { Face }
-import ./marks { Lines }
+import ./marks { LineChoice }
 import ./remark { Remark, parse_run }
 
 pub type Command =
@@ -13,8 +13,8 @@ pub type Command =
   | draw(Change)
   | chart
   | log
-  | mark(Lines, name: Text)
-  | unmark(Lines)
+  | mark(LineChoice, name: Text)
+  | unmark(LineChoice)
   | deduce
   | fill
   | undo
@@ -30,7 +30,7 @@ pub type Mistake =
   | usage(Text)
   | not_a_face(Text)
   | not_a_remark(Text)
-  | not_a_name
+  | blank_as_name  // The name is ?, which stands for a blank arrow.
   | garbled_name(Text)
   | stray_comma(Text)
 
@@ -40,7 +40,7 @@ pub fn Mistake.message(self) -> Text {
     :usage(form) => "Write it like this: {form}"
     :not_a_face(word) => "\"{word}\" isn't a face. A face is three of - ^ / \\ ~, such as /^\\."
     :not_a_remark(word) => "\"{word}\" isn't a remark. The remarks are good, bad and joke."
-    :not_a_name => "A mood can't be called ?, which stands for a blank arrow."
+    :blank_as_name => "A mood can't be called ?, which stands for a blank arrow."
     :garbled_name(word) => "\"{word}\" can't be a name. Use printable characters, in UTF-8."
     :stray_comma(word) => "\"{word}\" can't be a name. Leave out the comma."
   }
@@ -91,7 +91,7 @@ fn alone(words: [Text], take command: Command) -> Command {
 }
 
 fn parse_mood(words: [Text]) -> Change {
-  if words.first() == "?" { fail Mistake.not_a_name }
+  if words.first() == "?" { fail Mistake.blank_as_name }
   match words {
     [name, face] => :face(parse_name(name), parse_face(face))
     [name, face, good, bad, joke] => :mood(parse_name(name), Mood {
@@ -119,7 +119,7 @@ fn parse_mark(words: [Text]) -> Command {
 }
 
 // A number that's too large to hold is still a line, and one that no transcript has reached.
-fn parse_lines(words: [Text]) -> Lines? {
+fn parse_lines(words: [Text]) -> LineChoice? {
   if words is [word] and word.lower_ascii() == "all" { return :all }
 
   var lines = List<Size>()

@@ -64,7 +64,7 @@ test "drawing mistakes" {
   ) fails Mistake.usage(_)
   expect Command.parse("mood a :-)") fails Mistake.not_a_face(":-)")
   expect Command.parse("arrow a pun b") fails Mistake.not_a_remark("pun")
-  expect Command.parse("mood ? ---") fails Mistake.not_a_name
+  expect Command.parse("mood ? ---") fails Mistake.blank_as_name
 }
 
 expect Command.parse("apart a b") == :apart(Pair { left: "a", right: "b" })

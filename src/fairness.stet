@@ -17,13 +17,13 @@ pub spec fn can_tell_apart(chart: Chart, left: Text, right: Text) -> Bool {
   any run: List<Remark> { tells_apart(chart, chart, Pair { left, right }, run) }
 }
 
-pub spec fn has_twin(chart: Chart, name: Text) -> Bool {
-  any other, twin in chart.moods { other != name and chart.wears(name, twin.face) }
+pub spec fn is_lookalike(chart: Chart, name: Text) -> Bool {
+  any other, other_mood in chart.moods { other != name and chart.wears(name, other_mood.face) }
 }
 
 pub spec fn has_lookalikes(chart: Chart) -> Bool {
   any name, mood in chart.moods {
-    any other, twin in chart.moods { other != name and twin.face == mood.face }
+    any other, other_mood in chart.moods { other != name and other_mood.face == mood.face }
   }
 }
 

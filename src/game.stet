@@ -5,7 +5,7 @@ import ./command { Command, quote }
 import ./compare { Comparison }
 import ./drawing
 import ./hints { Hint }
-import ./history { History, Line }
+import ./history { History, TypedCommand }
 import ./judge { Flaw, are_right, behaves_like, judge, true_face }
 import ./marks { are_kept, is_placed, is_rubbed_out }
 import ./notebook { Notebook }
@@ -116,7 +116,7 @@ pub fn Game.answer(edit self, line: Str) -> Text {
 
   // A line can be taken back just if it changed the chart or marks.
   spec remark_count = old @notebook.transcript.exchanges.size
-  spec typed = Line { text: quote(line), remark_count }
+  spec typed = TypedCommand { text: quote(line), remark_count }
   claim if asked is some(:draw(_) | :mark(_, _) | :unmark(_) | :fill) {
     @history.has_noted(old @history, typed, @notebook.chart, @notebook.marks)
   } else {
@@ -133,7 +133,7 @@ pub fn Game.answer(edit self, line: Str) -> Text {
 
   claim if asked is some(:undo) and past.last() is some(version) {
     result == with_clash_note(
-      views.took_back(version.line.text, remark_count > version.line.remark_count),
+      views.took_back(version.typed.text, remark_count > version.typed.remark_count),
       old @notebook,
       @notebook,
     )
@@ -296,7 +296,7 @@ fn Game.obey(edit self, command: Command, line: Str) -> Text {
 
   // Remarks are left out, since taking one back would reset the robot.
   if command is :draw(_) | :mark(_, _) | :unmark(_) | :fill {
-    typed = Line { text: quote(line), remark_count: @notebook.transcript.last_line() }
+    typed = TypedCommand { text: quote(line), remark_count: @notebook.transcript.last_line() }
     @history.note(typed, @notebook.chart, @notebook.marks)
   }
 
@@ -305,9 +305,9 @@ fn Game.obey(edit self, command: Command, line: Str) -> Text {
 
 fn Game.undo(edit self) -> Text {
   remark_count = @notebook.transcript.last_line()
-  line = @history.take_back() else return views.nothing_to_undo(remark_count > 0)
+  typed = @history.take_back() else return views.nothing_to_undo(remark_count > 0)
   @notebook.restore(@history.chart, @history.marks)
-  views.took_back(line.text, remark_count > line.remark_count)
+  views.took_back(typed.text, remark_count > typed.remark_count)
 }
 
 fn Game.test_chart(edit self) -> Text {

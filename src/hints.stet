@@ -1,6 +1,6 @@
 // Suggests remarks that tell two of the robot's lookalike moods apart.
 import ./compare { Pair, compare, tells_apart }
-import ./fairness { has_twin, lookalikes }
+import ./fairness { is_lookalike, lookalikes }
 import ./remark { Remark }
 import ./robot { Robot }
 
@@ -25,11 +25,13 @@ pub fn suggest(robot: Robot) -> Hint {
   routes = robot.secret.routes(robot.mood())
   prove every name, _ in robot.secret.moods { routes.has(name) }
   for name, approach in routes {
-    invariant every passed, _ in routes { _rest.has(passed) or not has_twin(robot.secret, passed) }
+    invariant every passed, _ in routes {
+      _rest.has(passed) or not is_lookalike(robot.secret, passed)
+    }
 
-    twins = lookalikes(robot.secret, name)
-    twin = twins.max_by(other => last_line_in(robot, other) else -1) else continue
-    moods = Pair { left: name, right: twin }
+    others = lookalikes(robot.secret, name)
+    lookalike = others.max_by(other => last_line_in(robot, other) else -1) else continue
+    moods = Pair { left: name, right: lookalike }
     :differ(run) = compare(robot.secret, robot.secret, moods) else {
       prove false  // The robot is fair, so this is never reached.
       panic("any two of the robot's moods can be told apart")
@@ -43,6 +45,6 @@ pub fn suggest(robot: Robot) -> Hint {
 }
 
 // Returns the last line of the transcript at which the robot was in this mood.
-pub fn last_line_in(robot: Robot, mood: Str) -> Int? {
+pub fn last_line_in(robot: Robot, mood: Str) -> Size? {
   robot.path.find_last_where(name => name == mood)
 }

@@ -1,25 +1,25 @@
-// The lines that have changed the player's chart or marks, and how to take each one back. A history
-// never sees the robot or the counts, so it can't take those back.
+// The commands that have changed the player's chart or marks, and how to take each one back. A
+// history never sees the robot or the counts, so it can't take those back.
 import ./chart { Chart, Mood }
 import ./marks { Marks, are_fitting }
 import ./patch { Piece, spells }
 import ./transcript { Transcript }
 
-// A line, and how many remarks had been made when it was typed.
-pub data Line { text: Text, remark_count: Size }
+// A command, and how many remarks had been made when it was typed.
+pub data TypedCommand { text: Text, remark_count: Size }
 
-// A line, with the whole chart and marks from before it. Only claims use these.
-pub data Version { line: Line, chart: Chart, marks: Marks }
+// A command, with the whole chart and marks from before it. Only claims use these.
+pub data Version { typed: TypedCommand, chart: Chart, marks: Marks }
 
 pub spec fn Version.has(self, chart: Chart, marks: Marks) -> Bool {
   @chart.has_rows_of(chart) and @marks == marks
 }
 
-// A line, and the patches that lead from the chart and marks after it to those before it.
-data Step { line: Line, moods: List<Piece<Text, Mood>>, marks: List<Piece<Size, Text>> }
+// A command, and the patches that lead from the chart and marks after it to those before it.
+data Step { typed: TypedCommand, moods: List<Piece<Text, Mood>>, marks: List<Piece<Size, Text>> }
 
 spec fn Step.leads_to(self, version: Version, chart: Chart, marks: Marks) -> Bool {
-  @line == version.line
+  @typed == version.typed
     and spells(@moods, version.chart.moods.entry_list(), chart.moods.entry_list())
     and spells(@marks, version.marks.entry_list(), marks.entry_list())
 }
@@ -51,14 +51,15 @@ pub fn History.new() -> History {
   History {}
 }
 
-// This moves just when a line changes the chart or marks, or is taken back.
+// This moves just when a command changes the chart or marks, or is taken back.
 pub fn History.step_count(self) -> Size { @steps.size }
 
-// The line has been remembered with the chart and marks from before it, unless it changed neither.
+// The command has been remembered with the chart and marks from before it, unless it changed
+// neither.
 pub spec fn History.has_noted(
   self,
   before: History,
-  line: Line,
+  typed: TypedCommand,
   chart: Chart,
   marks: Marks,
 ) -> Bool {
@@ -66,13 +67,13 @@ pub spec fn History.has_noted(
   if before.chart.has_rows_of(chart) and before.marks == marks {
     identical(self, before)
   } else {
-    identical(@past, before.past + [Version { line, chart: before.chart, marks: before.marks }])
+    identical(@past, before.past + [Version { typed, chart: before.chart, marks: before.marks }])
   }
 }
 
-// Takes in the chart and marks as a line has left them.
-pub fn History.note(edit self, take line: Line, chart: Chart, marks: Marks) {
-  claim @has_noted(old self, old line, chart, marks)
+// Takes in the chart and marks as a command has left them.
+pub fn History.note(edit self, take typed: TypedCommand, chart: Chart, marks: Marks) {
+  claim @has_noted(old self, old typed, chart, marks)
   claim @chart.has_rows_of(chart) and @marks == marks
   claim @step_count() > old @step_count() or identical(self, old self)
   claim every transcript: Transcript {
@@ -81,9 +82,9 @@ pub fn History.note(edit self, take line: Line, chart: Chart, marks: Marks) {
 
   if @chart.is_same_as(chart) and @marks == marks { return }
 
-  @past = proof_only(@past + [Version { line, chart: @chart, marks: @marks }])
+  @past = proof_only(@past + [Version { typed, chart: @chart, marks: @marks }])
   @steps.push(Step {
-    line,
+    typed,
     moods: patch.between(@chart.moods, chart.moods),
     marks: patch.between(@marks, marks),
   })
@@ -92,10 +93,10 @@ pub fn History.note(edit self, take line: Line, chart: Chart, marks: Marks) {
   @marks = marks
 }
 
-// Goes back to before the latest line, and returns that line, or none if there are none left.
-pub fn History.take_back(edit self) -> Line? {
+// Goes back to before the latest command, and returns that command, or none if there are none left.
+pub fn History.take_back(edit self) -> TypedCommand? {
   claim match (old @past).last() {
-    some(version) => result == version.line
+    some(version) => result == version.typed
       and version.has(@chart, @marks)
       and identical(@past, (old @past)[..old @past.size - 1])
     none => result is none and identical(self, old self)
@@ -111,5 +112,5 @@ pub fn History.take_back(edit self) -> Line? {
   @chart.moods = patch.apply(step.moods, @chart.moods)
   @marks = patch.apply(step.marks, @marks)
   @past = proof_only(@past[..@past.size - 1])
-  step.line
+  step.typed
 }

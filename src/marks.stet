@@ -6,7 +6,8 @@ import ./transcript { Transcript }
 // The name of a mood on the chart, for each line that's marked.
 pub type Marks = Map<Size, Text>
 
-pub type Lines = all | listed(List<Size>)  // A list is as it was typed.
+// The lines of the transcript that a command names. A list is as it was typed.
+pub type LineChoice = all | listed(List<Size>)
 
 pub type Refusal =
   | no_such_mood(name: Text)
@@ -26,7 +27,7 @@ spec fn fits(chart: Chart, transcript: Transcript, line: Int, name: Text) -> Boo
 
 spec fn is_chosen(
   line: Size,
-  lines: Lines,
+  lines: LineChoice,
   name: Text,
   marks: Marks,
   chart: Chart,
@@ -44,7 +45,7 @@ pub spec fn is_placed(
   before: Marks,
   chart: Chart,
   transcript: Transcript,
-  lines: Lines,
+  lines: LineChoice,
   name: Text,
 ) -> Bool {
   opaque
@@ -58,7 +59,7 @@ pub spec fn is_placed(
   }
 }
 
-pub spec fn is_rubbed_out(marks: Marks, before: Marks, lines: Lines) -> Bool {
+pub spec fn is_rubbed_out(marks: Marks, before: Marks, lines: LineChoice) -> Bool {
   opaque
   every line: Size {
     marks.get(line)
@@ -84,7 +85,7 @@ pub fn place(
   edit marks: Marks,
   chart: Chart,
   transcript: Transcript,
-  lines: Lines,
+  lines: LineChoice,
   name: Str,
 ) -> List<Size> {
   claim terminates
@@ -142,7 +143,7 @@ fn unmarked(marks: Marks, transcript: Transcript, face: Face) -> List<Size> {
 }
 
 // Returns how many marks were rubbed out.
-pub fn rub_out(edit marks: Marks, transcript: Transcript, lines: Lines) -> Int {
+pub fn rub_out(edit marks: Marks, transcript: Transcript, lines: LineChoice) -> Int {
   claim terminates
   claim if fails { identical(marks, old marks) }
   claim if succeeds { is_rubbed_out(marks, old marks, lines) }

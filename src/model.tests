@@ -566,40 +566,40 @@ fn Sheet.finished(self) -> Sheet {
 fn hint(edit model: Model, reply: [Text]) -> List<Text> {
   model.hint_count += 1
   var lines = List<Text>(), subject = "The robot's present mood", mood: Text = model.mood()
-  if model.distance_to_twins() > 0 {
+  if model.distance_to_lookalikes() > 0 {
     approach = run_at(reply, 1)
-    expect approach.size == model.distance_to_twins()
+    expect approach.size == model.distance_to_lookalikes()
     lines = ["No other mood wears the robot's present face, so first say:", reply[1]]
     subject = "The mood that this leads to"
     mood = model.secret.after(mood, approach)
   }
 
-  var twins = model.twins(mood), sighting = "which you haven't met yet"
-  if model.moods.find_last_where(past => twins.has(past)) is some(line) {
-    twins = [model.moods[line]]
+  var lookalikes = model.lookalikes(mood), sighting = "which you haven't met yet"
+  if model.moods.find_last_where(past => lookalikes.has(past)) is some(line) {
+    lookalikes = [model.moods[line]]
     sighting = "last seen at line {line}"
   }
 
   at = lines.size + 1
   run = run_at(reply, at + 1)
   own_face = ending(model.secret, mood, run)
-  truths = twins
-    .map(twin => ending(model.secret, twin, run))
+  truths = lookalikes
+    .map(lookalike => ending(model.secret, lookalike, run))
     .filter(face => face != own_face)
     .map(face => "This run ends on {own_face} from that mood, but on {face} from its lookalike:")
   expect truths.has(reply[at])
   lines + ["{subject} has a lookalike, {sighting}.", reply[at], reply[at + 1]]
 }
 
-fn Model.twins(self, mood: Str) -> List<Text> {
+fn Model.lookalikes(self, mood: Str) -> List<Text> {
   face = @secret.face(mood) else panic("it's one of the robot's moods")
   @secret.wearing(face).filter(other => other != mood)
 }
 
 // Returns how many remarks it takes to get the robot into a mood that has a lookalike.
-fn Model.distance_to_twins(self) -> Int {
+fn Model.distance_to_lookalikes(self) -> Int {
   var moods: List<Text> = [@mood()], distance = 0
-  while moods.all(mood => @twins(mood).is_empty()) {
+  while moods.all(mood => @lookalikes(mood).is_empty()) {
     moods = moods.flat_map(mood => Remark.all.map(remark => @secret.after(mood, [remark])))
     distance += 1
   }

@@ -9,7 +9,7 @@ import ./explanation { is_explained, needs_a_mark_to_clash }
 import ./face { Face }
 import ./groups { Groups, has_an_explanation }
 import ./marks {
-  Lines, Marks, are_fitting, are_kept, is_placed, is_rubbed_out, place, rub_out, rub_out_stale,
+  LineChoice, Marks, are_fitting, are_kept, is_placed, is_rubbed_out, place, rub_out, rub_out_stale,
 }
 import ./trail { Reading }
 import ./transcript { Exchange, Transcript }
@@ -89,7 +89,7 @@ pub fn Notebook.draw(edit self, change: Change) -> Text {
   if stale_count == 0 { reply } else { "{reply}\n{views.rubbed_out(stale_count)}" }
 }
 
-pub fn Notebook.mark(edit self, lines: Lines, name: Str) -> Text {
+pub fn Notebook.mark(edit self, lines: LineChoice, name: Str) -> Text {
   claim identical(@transcript, old @transcript) and identical(@readings, old @readings)
   claim identical(@marks, old @marks)
     or is_placed(@marks, old @marks, @chart, @transcript, lines, name)
@@ -99,7 +99,7 @@ pub fn Notebook.mark(edit self, lines: Lines, name: Str) -> Text {
   views.marked(name, marked)
 }
 
-pub fn Notebook.unmark(edit self, lines: Lines) -> Text {
+pub fn Notebook.unmark(edit self, lines: LineChoice) -> Text {
   claim identical(@transcript, old @transcript) and identical(@readings, old @readings)
   claim identical(@marks, old @marks) or is_rubbed_out(@marks, old @marks, lines)
 

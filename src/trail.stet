@@ -72,12 +72,12 @@ pub fn read_next(chart: Chart, previous: Reading, said: Exchange) -> Reading {
 }
 
 // Returns the lines of the transcript that the chart disagrees with.
-pub fn surprises(readings: [Reading]) -> List<Int> {
-  claim every line: Int {
-    result.has(line) == (0 <= line < readings.size and readings[line].is_surprise)
+pub fn surprises(readings: [Reading]) -> List<Size> {
+  claim every line: Size {
+    result.has(line) == (line < readings.size and readings[line].is_surprise)
   }
 
-  var lines = List<Int>()
+  var lines = List<Size>()
   for line, reading in readings {
     if reading.is_surprise { lines.push(line) }
   }
@@ -85,9 +85,9 @@ pub fn surprises(readings: [Reading]) -> List<Int> {
   lines
 }
 
-// If some walk through the chart explains the whole transcript, then the trail never rules it out,
+// If some walk through the chart gives the whole transcript, then the trail never rules it out,
 // and never says that the chart was surprised.
-pub proof fn keeps_every_explanation(
+pub proof fn keeps_every_walk(
   chart: Chart,
   transcript: Transcript,
   readings: [Reading],
@@ -103,6 +103,6 @@ pub proof fn keeps_every_explanation(
   claim readings[line].moods.has(walk[line]) and not readings[line].is_surprise
 
   if line > 0 {
-    keeps_every_explanation(chart, transcript, readings, walk, line - 1)
+    keeps_every_walk(chart, transcript, readings, walk, line - 1)
   }
 }

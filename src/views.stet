@@ -132,12 +132,12 @@ fn undrawn_note(chart: Chart) -> Text? {
   if names.is_empty() { none } else { "Not drawn yet: {names.join(", ")}." }
 }
 
-fn disagreement(subject: Str, lines: [Int], chart: Chart, robot_mood_count: Size) -> Text {
+fn disagreement(subject: Str, lines: [Size], chart: Chart, robot_mood_count: Size) -> Text {
   listing = "{subject} disagrees with the transcript at {line_list(lines)}."
   if lookalike_note(chart, robot_mood_count) is some(note) { "{listing}\n{note}" } else { listing }
 }
 
-fn line_list(lines: [Int]) -> Text {
+fn line_list(lines: [Size]) -> Text {
   noun = if lines.size == 1 { "line" } else { "lines" }
   "{noun} {lines.map(line => "{line}").join(", ")}"
 }
@@ -161,9 +161,7 @@ pub fn drawn(chart: Chart, name: Str) -> Text {
   "{name} wears {mood.face}   {arrows.join("   ")}"
 }
 
-pub fn marked(name: Str, lines: [Size]) -> Text {
-  "Marked {name} at {line_list(lines.map(line => Int(line)))}."
-}
+pub fn marked(name: Str, lines: [Size]) -> Text { "Marked {name} at {line_list(lines)}." }
 
 pub fn rubbed_out(count: Int) -> Text { "Rubbed out {count.with_noun("mark", "marks")}." }
 
@@ -305,10 +303,10 @@ pub fn hint(robot: Robot, found: Hint) -> Text {
   }
 
   own_face = ending(robot.secret, moods.left, run)
-  twin_face = ending(robot.secret, moods.right, run)
+  lookalike_face = ending(robot.secret, moods.right, run)
   """
     {opening}, {sighting}.
-    This run ends on {own_face} from that mood, but on {twin_face} from its lookalike:
+    This run ends on {own_face} from that mood, but on {lookalike_face} from its lookalike:
       {spell(run)}
     """
 }
