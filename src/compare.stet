@@ -69,11 +69,17 @@ pub spec fn Comparison.is_true_of(self, chart: Chart, moods: Pair) -> Bool {
   }
 }
 
-// Compares two moods of one chart.
+// Compares two moods of one chart, the player's or the robot's.
 pub fn compare_within(chart: Chart, moods: Pair) -> Comparison {
   require chart.moods.has(moods.left), chart.moods.has(moods.right)
 
+  claim terminates
   claim result.is_true_of(chart, moods)
+
+  // No shorter run tells the two apart.
+  claim every run: List<Remark> {
+    if tells_apart(chart, chart, moods, run) { result is :differ(found) and found.size <= run.size }
+  }
 
   // Moods that are called one stay so, however the player goes on.
   claim every finished: Chart {
@@ -89,7 +95,7 @@ pub fn compare_within(chart: Chart, moods: Pair) -> Comparison {
   search(chart, chart, moods, is_one_chart: true)
 }
 
-// Compares a mood from each chart. Every blank counts, whatever the moods are called.
+// Compares a mood from each of two charts. Every blank counts, whatever the moods are called.
 pub fn compare(left: Chart, right: Chart, start: Pair) -> Comparison {
   require left.moods.has(start.left), right.moods.has(start.right)
 

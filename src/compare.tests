@@ -1,10 +1,17 @@
 import ./samples { SmallChart, all_runs, chart_of, small_chart, stoic }
 
 test "lookalikes on one chart are told apart by a shortest run" {
-  expect compare(stoic(), stoic(), Pair { left: "calm", right: "tense" }) == :differ([:bad, :bad])
-  expect compare(stoic(), stoic(), Pair { left: "calm", right: "brittle" }) == :differ([:bad])
-  expect compare(stoic(), stoic(), Pair { left: "calm", right: "sad" }) == :differ([])
-  expect compare(stoic(), stoic(), Pair { left: "calm", right: "calm" }) == :same
+  (other, due) = each(
+    ("tense", Comparison.differ([:bad, :bad])),
+    ("brittle", Comparison.differ([:bad])),
+    ("sad", Comparison.differ([])),
+    ("calm", Comparison.same),
+  )
+  moods = Pair { left: "calm", right: other }
+  expect compare_within(stoic(), moods) == due
+
+  // With no blanks, it makes no difference that the two charts are one.
+  expect compare(stoic(), stoic(), moods) == due
 }
 
 test "one mood can behave like a loop of two" {

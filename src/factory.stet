@@ -1,7 +1,7 @@
 // Makes a robot from a seed.
 import random
 import ./chart { Chart, Mood }
-import ./compare { Pair, compare, tells_apart }
+import ./compare { Pair, compare_within, tells_apart }
 import ./face { Face }
 import ./fairness { lookalikes }
 import ./remark { Remark }
@@ -83,6 +83,6 @@ fn has_close_lookalike(chart: Chart, name: Str) -> Bool {
   }
 
   lookalikes(chart, name).any(other => {
-    compare(chart, chart, Pair { left: name, right: other }) is :differ(run) and run.size > 1
+    compare_within(chart, Pair { left: name, right: other }) is :differ(run) and run.size > 1
   })
 }

@@ -1,6 +1,6 @@
 // What the robot's secret chart has to be like for the puzzle to be fair.
 import ./chart { Chart }
-import ./compare { Pair, compare, tells_apart }
+import ./compare { Pair, compare_within, tells_apart }
 import ./remark { Remark }
 
 pub spec fn is_complete(chart: Chart) -> Bool {
@@ -72,7 +72,7 @@ fn differs_from_all(chart: Chart, name: Str) -> Bool {
 
   for other, _ in chart.moods {
     if other != name
-        and compare(chart, chart, Pair { left: name, right: other }) is not :differ(_) {
+        and compare_within(chart, Pair { left: name, right: other }) is not :differ(_) {
       return false
     }
   }

@@ -1,5 +1,5 @@
 // Suggests remarks that tell two of the robot's lookalike moods apart.
-import ./compare { Pair, compare, tells_apart }
+import ./compare { Pair, compare_within, tells_apart }
 import ./fairness { is_lookalike, lookalikes }
 import ./remark { Remark }
 import ./robot { Robot }
@@ -32,7 +32,7 @@ pub fn suggest(robot: Robot) -> Hint {
     others = lookalikes(robot.secret, name)
     lookalike = others.max_by(other => last_line_in(robot, other) else -1) else continue
     moods = Pair { left: name, right: lookalike }
-    :differ(run) = compare(robot.secret, robot.secret, moods) else {
+    :differ(run) = compare_within(robot.secret, moods) else {
       prove false  // The robot is fair, so this is never reached.
       panic("any two of the robot's moods can be told apart")
     }
