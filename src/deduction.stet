@@ -7,24 +7,6 @@ import ./marks { Marks }
 import ./remark { Remark }
 import ./transcript { Transcript }
 
-// The groups allow just the explanations that there are. With no marks, none are needed.
-pub spec fn is_watch(watched: Groups?, chart: Chart, transcript: Transcript, marks: Marks) -> Bool {
-  opaque
-  match watched {
-    none => marks.size == 0
-    some(groups) => groups.last_line() == transcript.exchanges.size
-      and every way: Explanation { groups.allows(way) == way.explains(chart, transcript, marks) }
-  }
-}
-
-// Returns none if there are no marks, since nothing can clash then.
-pub fn watch(chart: Chart, transcript: Transcript, marks: Marks) -> Groups? {
-  claim terminates
-  claim is_watch(result, chart, transcript, marks)
-
-  if marks.is_empty() { none } else { follow_to(chart, transcript, marks, transcript.last_line()) }
-}
-
 // Takes in the whole chart, and the transcript and marks up to this line.
 pub fn follow_to(chart: Chart, transcript: Transcript, marks: Marks, last_line: Size) -> Groups {
   claim terminates

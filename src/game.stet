@@ -111,7 +111,7 @@ pub fn Game.answer(edit self, line: Str) -> Text {
   // Marking changes nothing but the marks.
   claim if asked is some(:mark(_, _) | :unmark(_)) {
     identical(@notebook.transcript, old @notebook.transcript)
-      and identical(@notebook.readings, old @notebook.readings)
+      and identical(@notebook.workings.readings, old @notebook.workings.readings)
   }
 
   // A line can be taken back just if it changed the chart or marks.
@@ -199,8 +199,9 @@ pub fn Game.answer(edit self, line: Str) -> Text {
       and @notebook.chart.has_face(@robot.face()) {
     any flaws: List<Flaw> {
       are_right(flaws, @robot, @notebook.chart, @notebook.reading().moods)
-        and result
-          == views.defeat(@notebook.chart, flaws, @notebook.readings, @notebook.robot_mood_count)
+        and result == views.defeat(
+          @notebook.chart, flaws, @notebook.workings.readings, @notebook.robot_mood_count,
+        )
     }
   }
 
@@ -209,8 +210,9 @@ pub fn Game.answer(edit self, line: Str) -> Text {
       and @status is not :won
       and @notebook.chart.has_face(@robot.face()) {
     judge(@robot, @notebook.chart, @notebook.reading().moods) is :flawed(flaws)
-      and result
-        == views.defeat(@notebook.chart, flaws, @notebook.readings, @notebook.robot_mood_count)
+      and result == views.defeat(
+        @notebook.chart, flaws, @notebook.workings.readings, @notebook.robot_mood_count,
+      )
   }
 
   // Remarks that are suggested to tell two moods apart really do.
@@ -270,7 +272,8 @@ fn Game.obey(edit self, command: Command, line: Str) -> Text {
     :nothing => ""
     :tell(run) => @notebook.record(@robot.listen(run))
     :draw(change) => @notebook.draw(change)
-    :chart => views.chart_report(@notebook.chart, @notebook.readings, @notebook.robot_mood_count)
+    :chart =>
+      views.chart_report(@notebook.chart, @notebook.workings.readings, @notebook.robot_mood_count)
     :log => @notebook.log()
     :mark(lines, name) => @notebook.mark(lines, name)
     :unmark(lines) => @notebook.unmark(lines)
@@ -333,6 +336,6 @@ fn Game.test_chart(edit self) -> Text {
       views.victory(@robot, @notebook.chart, @test_count, @hint_count)
     }
     :flawed(flaws) =>
-      views.defeat(@notebook.chart, flaws, @notebook.readings, @notebook.robot_mood_count)
+      views.defeat(@notebook.chart, flaws, @notebook.workings.readings, @notebook.robot_mood_count)
   }
 }

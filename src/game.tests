@@ -93,7 +93,8 @@ test "any chart gets a verdict, and its readings are never stale" (moves: List<S
   var game = stoic_game()
   for move in moves {
     _ = game.answer(small_move(move).line())
-    expect game.notebook.readings == trail.follow(game.notebook.chart, game.notebook.transcript)
+    expect game.notebook.workings.readings
+      == trail.follow(game.notebook.chart, game.notebook.transcript)
   }
 
   // A chart with the present face gets at least one run, which is indented.

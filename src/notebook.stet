@@ -5,44 +5,38 @@ import ./clash { Clash }
 import ./compare { Pair, compare_within, finishes }
 import ./deduction { Finding }
 import ./drawing { Change }
-import ./explanation { is_explained, needs_a_mark_to_clash }
+import ./explanation { is_explained }
 import ./face { Face }
-import ./groups { Groups, has_an_explanation }
 import ./marks {
   LineChoice, Marks, are_fitting, are_kept, is_placed, is_rubbed_out, place, rub_out, rub_out_stale,
 }
 import ./trail { Reading }
 import ./transcript { Exchange, Transcript }
 import ./views
+import ./workings { Workings }
 
 pub type Notebook {
   pub readonly robot_mood_count: Size,  // The welcome gives this.
   pub readonly transcript: Transcript,
   pub readonly chart: Chart = Chart {},
-  pub readonly readings: List<Reading>,  // One for each line, redone when the chart changes.
   pub readonly marks: Marks = Map(),
-  // Kept while there are marks, so that a remark is checked for a clash without starting again.
-  groups: Groups? = none,
+  pub readonly workings: Workings,
 }
-  claim trail.is_trail(@chart, @transcript, @readings)
   claim are_fitting(@marks, @chart, @transcript)
-  claim deduction.is_watch(@groups, @chart, @transcript, @marks)
+  claim @workings.are_for(@chart, @transcript, @marks)
 
 pub fn Notebook.new(robot_mood_count: Size, first_face: Face) -> Notebook {
   transcript = Transcript { first_face }
-  Notebook { robot_mood_count, transcript, readings: trail.follow(Chart {}, transcript) }
+  Notebook { robot_mood_count, transcript, workings: Workings.new(Chart {}, transcript, Map()) }
 }
 
 // The chart's reading of the last line.
-pub fn Notebook.reading(self) -> read Reading { @readings[@readings.size - 1] }
+pub fn Notebook.reading(self) -> read Reading { @workings.readings[@workings.readings.size - 1] }
 
 pub fn Notebook.is_clash(self) -> Bool {
   claim result == not is_explained(@chart, @transcript, @marks)
 
-  proof needs_a_mark_to_clash(@chart, @transcript, @marks)
-  groups = @groups else return false
-  proof has_an_explanation(groups)
-  groups.is_clash
+  @workings.is_clash()
 }
 
 // Adds lines to the transcript, and returns them as they're printed.
@@ -53,16 +47,13 @@ pub fn Notebook.record(edit self, exchanges: [Exchange]) -> Text {
 
   var lines = List<Text>(), is_surprised = false
   for said in exchanges {
-    reading = trail.read_next(@chart, @reading(), said)
     @transcript.exchanges.push(said)
+    @workings.add_line(@chart, said)
     lines.push(views.exchange(@transcript.last_line(), said))
-    if reading.is_surprise {
+    if @reading().is_surprise {
       lines.push(views.surprise)
       is_surprised = true
     }
-
-    @readings.push(reading)
-    if edit @groups is some(groups) { groups.add_line(said) }
   }
 
   if is_surprised and views.lookalike_note(@chart, @robot_mood_count) is some(note) {
@@ -78,9 +69,8 @@ pub fn Notebook.draw(edit self, change: Change) -> Text {
   claim are_kept(@marks, old @marks, @chart, @transcript)
 
   drawing.apply(edit @chart, change) catch missing { return views.no_such_mood(missing.name) }
-  @readings = trail.follow(@chart, @transcript)
   stale_count = rub_out_stale(edit @marks, @chart, @transcript)
-  @groups = deduction.watch(@chart, @transcript, @marks)
+  @workings = Workings.new(@chart, @transcript, @marks)
   reply = match change {
     :mood(name, _) | :face(name, _) | :arrow(name, _, _) => views.drawn(@chart, name)
     :erase(name) => "Erased {name}."
@@ -90,21 +80,23 @@ pub fn Notebook.draw(edit self, change: Change) -> Text {
 }
 
 pub fn Notebook.mark(edit self, lines: LineChoice, name: Str) -> Text {
-  claim identical(@transcript, old @transcript) and identical(@readings, old @readings)
+  claim identical(@transcript, old @transcript)
+    and identical(@workings.readings, old @workings.readings)
   claim identical(@marks, old @marks)
     or is_placed(@marks, old @marks, @chart, @transcript, lines, name)
 
   marked = place(edit @marks, @chart, @transcript, lines, name) catch e { return views.refusal(e) }
-  @groups = deduction.watch(@chart, @transcript, @marks)
+  @workings.follow_marks(@chart, @transcript, @marks)
   views.marked(name, marked)
 }
 
 pub fn Notebook.unmark(edit self, lines: LineChoice) -> Text {
-  claim identical(@transcript, old @transcript) and identical(@readings, old @readings)
+  claim identical(@transcript, old @transcript)
+    and identical(@workings.readings, old @workings.readings)
   claim identical(@marks, old @marks) or is_rubbed_out(@marks, old @marks, lines)
 
   count = rub_out(edit @marks, @transcript, lines) catch e { return views.refusal(e) }
-  @groups = deduction.watch(@chart, @transcript, @marks)
+  @workings.follow_marks(@chart, @transcript, @marks)
   views.rubbed_out(count)
 }
 
@@ -145,8 +137,7 @@ pub fn Notebook.fill(edit self) -> Text {
   if @is_clash() { return @deduce() }
 
   changed = deduction.fill(edit @chart, @transcript, @marks)
-  @readings = trail.follow(@chart, @transcript)
-  @groups = deduction.watch(@chart, @transcript, @marks)
+  @workings = Workings.new(@chart, @transcript, @marks)
   views.filled(@chart, changed)
 }
 
@@ -156,20 +147,19 @@ pub fn Notebook.restore(edit self, take chart: Chart, take marks: Marks) {
 
   @chart = chart
   @marks = marks
-  @readings = trail.follow(@chart, @transcript)
-  @groups = deduction.watch(@chart, @transcript, @marks)
+  @workings = Workings.new(@chart, @transcript, @marks)
 }
 
 pub fn Notebook.log(self) -> Text {
   claim if not @marks.is_empty() {
     any deduced: List<Text?> {
       deduction.are_moods_due(deduced, @chart, @transcript, @marks)
-        and result == views.log(@transcript, @readings, @marks, deduced)
+        and result == views.log(@transcript, @workings.readings, @marks, deduced)
     }
   }
 
   deduced = if @marks.is_empty() { [] } else { deduction.moods(@chart, @transcript, @marks) }
-  views.log(@transcript, @readings, @marks, deduced)
+  views.log(@transcript, @workings.readings, @marks, deduced)
 }
 
 // This only reads the player's own chart, so it doesn't count as a hint.
