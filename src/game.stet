@@ -11,6 +11,7 @@ import ./marks { are_kept, is_placed, is_rubbed_out }
 import ./notebook { Notebook }
 import ./robot { Robot }
 import ./views
+import ./spoilers
 
 pub type Status = playing | won | left
 
@@ -184,7 +185,7 @@ pub fn Game.answer(edit self, line: Str) -> Text {
 
   // The player is told of a win, with the game's own counts.
   claim if asked is some(:test_chart) and @status is :won and old @status is not :won {
-    result == views.victory(@robot, @notebook.chart, @test_count, @hint_count)
+    result == spoilers.victory(@robot, @notebook.chart, @test_count, @hint_count)
   }
 
   // A chart that lacks the robot's present face is told just that.
@@ -218,7 +219,7 @@ pub fn Game.answer(edit self, line: Str) -> Text {
   // Remarks that are suggested to tell two moods apart really do.
   claim if asked is some(:hint) {
     any hint: Hint {
-      hint.is_true_of(@robot) and result == views.hint(@robot, hint)
+      hint.is_true_of(@robot) and result == spoilers.hint(@robot, hint)
     }
   }
 
@@ -283,12 +284,12 @@ fn Game.obey(edit self, command: Command, line: Str) -> Text {
     :apart(moods) => @notebook.tell_apart(moods)
     :hint => {
       @hint_count += 1
-      views.hint(@robot, hints.suggest(@robot))
+      spoilers.hint(@robot, hints.suggest(@robot))
     }
     :test_chart => @test_chart()
     :give_up => {
       @status = :left
-      views.confession(@robot)
+      spoilers.confession(@robot)
     }
     :help => views.help
     :quit => {
@@ -333,7 +334,7 @@ fn Game.test_chart(edit self) -> Text {
   match judge(@robot, @notebook.chart, @notebook.reading().moods) {
     :wins(_) => {
       @status = :won
-      views.victory(@robot, @notebook.chart, @test_count, @hint_count)
+      spoilers.victory(@robot, @notebook.chart, @test_count, @hint_count)
     }
     :flawed(flaws) =>
       views.defeat(@notebook.chart, flaws, @notebook.workings.readings, @notebook.robot_mood_count)
