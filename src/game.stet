@@ -200,9 +200,7 @@ pub fn Game.answer(edit self, line: Str) -> Text {
       and @notebook.chart.has_face(@robot.face()) {
     any flaws: List<Flaw> {
       are_right(flaws, @robot, @notebook.chart, @notebook.reading().moods)
-        and result == views.defeat(
-          @notebook.chart, flaws, @notebook.workings.readings, @notebook.robot_mood_count,
-        )
+        and result == views.defeat(@notebook.progress(), flaws)
     }
   }
 
@@ -211,9 +209,7 @@ pub fn Game.answer(edit self, line: Str) -> Text {
       and @status is not :won
       and @notebook.chart.has_face(@robot.face()) {
     judge(@robot, @notebook.chart, @notebook.reading().moods) is :flawed(flaws)
-      and result == views.defeat(
-        @notebook.chart, flaws, @notebook.workings.readings, @notebook.robot_mood_count,
-      )
+      and result == views.defeat(@notebook.progress(), flaws)
   }
 
   // Remarks that are suggested to tell two moods apart really do.
@@ -273,8 +269,7 @@ fn Game.obey(edit self, command: Command, line: Str) -> Text {
     :nothing => ""
     :tell(run) => @notebook.record(@robot.listen(run))
     :draw(change) => @notebook.draw(change)
-    :chart =>
-      views.chart_report(@notebook.chart, @notebook.workings.readings, @notebook.robot_mood_count)
+    :chart => views.chart_report(@notebook.progress())
     :log => @notebook.log()
     :mark(lines, name) => @notebook.mark(lines, name)
     :unmark(lines) => @notebook.unmark(lines)
@@ -294,7 +289,7 @@ fn Game.obey(edit self, command: Command, line: Str) -> Text {
     :help => views.help
     :quit => {
       @status = :left
-      "The robot waves goodbye with all three eyebrows."
+      views.goodbye
     }
   }
 
@@ -336,7 +331,6 @@ fn Game.test_chart(edit self) -> Text {
       @status = :won
       spoilers.victory(@robot, @notebook.chart, @test_count, @hint_count)
     }
-    :flawed(flaws) =>
-      views.defeat(@notebook.chart, flaws, @notebook.workings.readings, @notebook.robot_mood_count)
+    :flawed(flaws) => views.defeat(@notebook.progress(), flaws)
   }
 }

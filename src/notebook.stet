@@ -12,7 +12,7 @@ import ./marks {
 }
 import ./trail { Reading }
 import ./transcript { Exchange, Transcript }
-import ./views
+import ./views { Progress }
 import ./workings { Workings }
 
 pub type Notebook {
@@ -33,6 +33,13 @@ pub fn Notebook.new(robot_mood_count: Size, first_face: Face) -> Notebook {
 // The chart's reading of the last line.
 pub fn Notebook.reading(self) -> read Reading { @workings.readings[@workings.readings.size - 1] }
 
+pub fn Notebook.progress(self) -> Progress {
+  claim identical(result.chart, @chart) and identical(result.readings, @workings.readings)
+  claim result.robot_mood_count == @robot_mood_count
+
+  Progress { chart: @chart, readings: @workings.readings, robot_mood_count: @robot_mood_count }
+}
+
 pub fn Notebook.is_clash(self) -> Bool {
   claim result == not is_explained(@chart, @transcript, @marks)
 
@@ -45,23 +52,12 @@ pub fn Notebook.record(edit self, exchanges: [Exchange]) -> Text {
   claim @transcript.first_face == old @transcript.first_face
   claim identical(@chart, old @chart) and identical(@marks, old @marks)
 
-  var lines = List<Text>(), is_surprised = false
   for said in exchanges {
     @transcript.exchanges.push(said)
     @workings.add_line(@chart, said)
-    lines.push(views.exchange(@transcript.last_line(), said))
-    if @reading().is_surprise {
-      lines.push(views.surprise)
-      is_surprised = true
-    }
   }
 
-  if is_surprised and views.lookalike_note(@chart, @robot_mood_count) is some(note) {
-    lines.push(note)
-  }
-
-  if not @chart.moods.is_empty() { lines.push(views.whereabouts(@reading())) }
-  lines.join("\n")
+  views.conversation(@progress(), exchanges)
 }
 
 pub fn Notebook.draw(edit self, change: Change) -> Text {
@@ -71,12 +67,7 @@ pub fn Notebook.draw(edit self, change: Change) -> Text {
   drawing.apply(edit @chart, change) catch missing { return views.no_such_mood(missing.name) }
   stale_count = rub_out_stale(edit @marks, @chart, @transcript)
   @workings = Workings.new(@chart, @transcript, @marks)
-  reply = match change {
-    :mood(name, _) | :face(name, _) | :arrow(name, _, _) => views.drawn(@chart, name)
-    :erase(name) => "Erased {name}."
-  }
-
-  if stale_count == 0 { reply } else { "{reply}\n{views.rubbed_out(stale_count)}" }
+  views.changed(@chart, change, stale_count)
 }
 
 pub fn Notebook.mark(edit self, lines: LineChoice, name: Str) -> Text {

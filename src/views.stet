@@ -6,7 +6,7 @@ import ./chart { Chart }
 import ./clash { Clash }
 import ./compare { Comparison, Pair }
 import ./deduction { Finding }
-import ./drawing
+import ./drawing { Change }
 import ./face { Face }
 import ./judge { Flaw }
 import ./marks { Marks, Refusal }
@@ -61,28 +61,55 @@ pub const help = """
     quit                   leave the robot a mystery
   """
 
-pub fn exchange(line: Size, said: Exchange) -> Text {
+pub const goodbye = "The robot waves goodbye with all three eyebrows."
+
+// How far the player's chart has got. It leaves out the marks, which have no say in the replies
+// that take it.
+pub data Progress {
+  chart: read Chart,
+  readings: [Reading],  // What the chart makes of each line.
+  robot_mood_count: Size,
+}
+
+// The reply to a line of remarks, whose exchanges are now the last in the transcript.
+pub fn conversation(progress: Progress, exchanges: [Exchange]) -> Text {
+  first_line = progress.readings.size - exchanges.size
+  var lines = List<Text>(), is_surprised = false
+  for at, said in exchanges {
+    lines.push(exchange(first_line + at, said))
+    if progress.readings[first_line + at].is_surprise {
+      lines.push("            Your chart didn't expect that face.")
+      is_surprised = true
+    }
+  }
+
+  if is_surprised and lookalike_note(progress) is some(note) { lines.push(note) }
+  if not progress.chart.moods.is_empty() { lines.push(whereabouts(progress)) }
+  lines.join("\n")
+}
+
+fn exchange(line: Size, said: Exchange) -> Text {
   number = "{line}".pad_start(4)
   words = small_talk.wording(said.remark, line)
   "{number}  {said.remark.name.pad_end(4)}  {said.face}  \"{words}\""
 }
 
-pub const surprise = "            Your chart didn't expect that face."
-
 // Returns what follows a disagreement. After a blank arrow, the robot is taken to be in a drawn
 // mood, so a lookalike that isn't drawn can make a right arrow seem wrong.
-pub fn lookalike_note(chart: Chart, robot_mood_count: Size) -> Text? {
-  if chart.moods.size >= robot_mood_count { return none }
+fn lookalike_note(progress: Progress) -> Text? {
+  drawn_count = progress.chart.moods.size
+  if drawn_count >= progress.robot_mood_count { return none }
   "A missing lookalike may be to blame: "
-    + "the robot has {robot_mood_count} moods, and your chart has {chart.moods.size}."
+    + "the robot has {progress.robot_mood_count} moods, and your chart has {drawn_count}."
 }
 
-pub fn whereabouts(reading: Reading) -> Text {
-  if reading.moods.is_empty() {
+fn whereabouts(progress: Progress) -> Text {
+  moods = progress.readings[progress.readings.size - 1].moods
+  if moods.is_empty() {
     return "No mood on your chart wears the robot's present face."
   }
 
-  "By your chart, the robot is now {reading.moods.join(" or ")}."
+  "By your chart, the robot is now {moods.join(" or ")}."
 }
 
 // `deduced` has the mood that follows from the marks, for each line.
@@ -109,20 +136,17 @@ fn margin_note(reading: Reading) -> Text {
   if reading.is_surprise { "{moods} (unexpected)" } else { moods }
 }
 
-pub fn chart_report(chart: Chart, readings: [Reading], robot_mood_count: Size) -> Text {
-  if chart.moods.is_empty() {
+pub fn chart_report(progress: Progress) -> Text {
+  if progress.chart.moods.is_empty() {
     return "Your chart is empty. Draw a mood with: mood NAME FACE"
   }
 
-  var lines: List<Text> = [chart_table(chart)]
-  if undrawn_note(chart) is some(note) { lines.push(note) }
+  var lines: List<Text> = [chart_table(progress.chart)]
+  if undrawn_note(progress.chart) is some(note) { lines.push(note) }
 
-  surprises = trail.surprises(readings)
-  if not surprises.is_empty() {
-    lines.push(disagreement("It", surprises, chart, robot_mood_count))
-  }
-
-  lines.push(whereabouts(readings[readings.size - 1]))
+  surprises = trail.surprises(progress.readings)
+  if not surprises.is_empty() { lines.push(disagreement("It", surprises, progress)) }
+  lines.push(whereabouts(progress))
   lines.join("\n")
 }
 
@@ -131,9 +155,9 @@ fn undrawn_note(chart: Chart) -> Text? {
   if names.is_empty() { none } else { "Not drawn yet: {names.join(", ")}." }
 }
 
-fn disagreement(subject: Str, lines: [Size], chart: Chart, robot_mood_count: Size) -> Text {
+fn disagreement(subject: Str, lines: [Size], progress: Progress) -> Text {
   listing = "{subject} disagrees with the transcript at {line_list(lines)}."
-  if lookalike_note(chart, robot_mood_count) is some(note) { "{listing}\n{note}" } else { listing }
+  if lookalike_note(progress) is some(note) { "{listing}\n{note}" } else { listing }
 }
 
 fn line_list(lines: [Size]) -> Text {
@@ -154,7 +178,17 @@ pub fn chart_table(chart: Chart) -> Text {
 
 pub fn no_such_mood(name: Str) -> Text { "Your chart has no mood called {name}." }
 
-pub fn drawn(chart: Chart, name: Str) -> Text {
+// `stale_count` is how many marks the change rubbed out.
+pub fn changed(chart: Chart, change: Change, stale_count: Int) -> Text {
+  reply = match change {
+    :mood(name, _) | :face(name, _) | :arrow(name, _, _) => drawn(chart, name)
+    :erase(name) => "Erased {name}."
+  }
+
+  if stale_count == 0 { reply } else { "{reply}\n{rubbed_out(stale_count)}" }
+}
+
+fn drawn(chart: Chart, name: Str) -> Text {
   mood = chart.moods.get(name) else panic("the mood has just been drawn")
   arrows = Remark.all.map(remark => "{remark.name} -> {mood.arrow(remark) else "?"}")
   "{name} wears {mood.face}   {arrows.join("   ")}"
@@ -235,19 +269,19 @@ pub fn untestable(face: Face) -> Text {
 }
 
 // Flaws only look ahead from the present, so they can miss a wrong arrow that the transcript shows.
-pub fn defeat(chart: Chart, found: [Flaw], readings: [Reading], robot_mood_count: Size) -> Text {
-  claim if readings.any(reading => reading.is_surprise) {
-    result.ends_with(disagreement("Your chart", trail.surprises(readings), chart, robot_mood_count))
+pub fn defeat(progress: Progress, found: [Flaw]) -> Text {
+  claim if progress.readings.any(reading => reading.is_surprise) {
+    result.ends_with(disagreement("Your chart", trail.surprises(progress.readings), progress))
   }
 
-  var report = flaws(chart, found)
-  if found.any(flaw => flaw is :unfinished(_, _)) and undrawn_note(chart) is some(note) {
+  var report = flaws(progress.chart, found)
+  if found.any(flaw => flaw is :unfinished(_, _)) and undrawn_note(progress.chart) is some(note) {
     report.add("\n{note}")
   }
 
-  surprises = trail.surprises(readings)
+  surprises = trail.surprises(progress.readings)
   if surprises.is_empty() { return report }
-  "{report}\n{disagreement("Your chart", surprises, chart, robot_mood_count)}"
+  "{report}\n{disagreement("Your chart", surprises, progress)}"
 }
 
 fn flaws(chart: Chart, found: [Flaw]) -> Text {
