@@ -10,7 +10,7 @@ import ./judge { Flaw, are_right, behaves_like, judge, true_face }
 import ./marks { are_kept, is_placed, is_rubbed_out }
 import ./notebook { Notebook }
 import ./robot { Robot }
-import ./views
+import ./views { ClashNote }
 import ./spoilers
 
 pub type Status = playing | won | left
@@ -53,13 +53,20 @@ fn command_in(line: Str) -> Command? {
   Command.parse(line) catch _ { return none }
 }
 
-// The reply, followed by whether the marks now clash or still do, if they do at all.
-spec fn with_clash_note(reply: Text, before: Notebook, after: Notebook) -> Text {
-  match (before.is_clash(), after.is_clash()) {
-    (_, false) => reply
-    (false, true) => views.with_clash_warning(reply)
-    (true, true) => views.with_clash_reminder(reply)
-  }
+// Marks that clash are warned of by the line that starts the clash. While it lasts, the player is
+// reminded by each undo, each other change to the chart or marks, and the log.
+spec fn due_clash_note(asked: Command?, before: Game, after: Game) -> ClashNote? {
+  if not after.notebook.is_clash() { return none }
+  if not before.notebook.is_clash() { return :warning }
+
+  is_undone = asked is some(:undo) and not before.history.past.is_empty()
+  is_unchanged = after.notebook.chart.has_rows_of(before.notebook.chart)
+    and after.notebook.marks == before.notebook.marks
+  if is_undone or not is_unchanged or asked is some(:log) { :reminder } else { none }
+}
+
+spec fn with_note(reply: Text, note: ClashNote?) -> Text {
+  if note is some(due) { views.with_clash_note(reply, due) } else { reply }
 }
 
 // The answer is empty for a blank line. This is the only way to change a game from outside, so the
@@ -133,10 +140,9 @@ pub fn Game.answer(edit self, line: Str) -> Text {
   }
 
   claim if asked is some(:undo) and past.last() is some(version) {
-    result == with_clash_note(
+    result == with_note(
       views.took_back(version.typed.text, remark_count > version.typed.remark_count),
-      old @notebook,
-      @notebook,
+      due_clash_note(asked, old self, self),
     )
   }
 
@@ -151,24 +157,13 @@ pub fn Game.answer(edit self, line: Str) -> Text {
   claim if asked is some(:deduce) { result == @notebook.deduce() }
   claim if asked is some(:fill) and (old @notebook).is_clash() { result == @notebook.deduce() }
   claim if asked is some(:log) {
-    result == with_clash_note(@notebook.log(), old @notebook, @notebook)
+    result == with_note(@notebook.log(), due_clash_note(asked, old self, self))
   }
 
-  // A line that starts a clash is warned of.
-  claim if @notebook.is_clash() and not (old @notebook).is_clash() {
-    result.ends_with(views.clash_warning)
-  }
-
-  // No change to the chart or marks leaves a clash unsaid.
-  spec old_chart = old @notebook.chart
-  claim if @notebook.is_clash()
-      and not (@notebook.chart.has_rows_of(old_chart) and @notebook.marks == before) {
-    result.ends_with(views.clash_warning) or result.ends_with(views.clash_reminder)
-  }
-
-  // And neither line is added when there's no clash.
-  claim if not @notebook.is_clash() {
-    views.with_clash_warning never called and views.with_clash_reminder never called
+  // A reply ends with the word on a clash that's due, and gets none if none is.
+  claim match due_clash_note(asked, old self, self) {
+    some(note) => result.ends_with(note.text)
+    none => views.with_clash_note never called
   }
 
   // There's no way to win but by testing a chart that behaves like the robot.
@@ -243,28 +238,16 @@ pub fn Game.answer(edit self, line: Str) -> Text {
 
   command = Command.parse(line) catch mistake { return mistake.message() }
   was_clash = @notebook.is_clash()
-  step_count = @history.step_count()
-  reply = @obey(command, line)
-
-  // Without this step, the claim on marking takes a long search.
-  prove if command is :mark(lines, name) {
-    identical(@notebook.marks, before)
-      or is_placed(@notebook.marks, before, @notebook.chart, @notebook.transcript, lines, name)
-  }
-
+  Outcome { reply, is_change } = @obey(command, line)
   if not @notebook.is_clash() { return reply }
-  if not was_clash { return views.with_clash_warning(reply) }
-
-  is_change = @history.step_count() != step_count
-  if is_change or command is :log { views.with_clash_reminder(reply) } else { reply }
+  if not was_clash { return views.with_clash_note(reply, :warning) }
+  if is_change or command is :log { views.with_clash_note(reply, :reminder) } else { reply }
 }
 
-fn Game.obey(edit self, command: Command, line: Str) -> Text {
-  // The count of steps misses no change to the chart or marks.
-  claim if @history.step_count() == old @history.step_count() {
-    @notebook.chart.has_rows_of(old @notebook.chart) and @notebook.marks == old @notebook.marks
-  }
+// A command's reply, before any word on a clash, and whether it changed the chart or marks.
+data Outcome { reply: Text, is_change: Bool = false }
 
+fn Game.obey(edit self, command: Command, line: Str) -> Outcome {
   reply: Text = match command {
     :nothing => ""
     :tell(run) => @notebook.record(@robot.listen(run))
@@ -275,7 +258,7 @@ fn Game.obey(edit self, command: Command, line: Str) -> Text {
     :unmark(lines) => @notebook.unmark(lines)
     :deduce => @notebook.deduce()
     :fill => @notebook.fill()
-    :undo => @undo()
+    :undo => return @undo()
     :apart(moods) => @notebook.tell_apart(moods)
     :hint => {
       @hint_count += 1
@@ -293,20 +276,19 @@ fn Game.obey(edit self, command: Command, line: Str) -> Text {
     }
   }
 
-  // Remarks are left out, since taking one back would reset the robot.
-  if command is :draw(_) | :mark(_, _) | :unmark(_) | :fill {
-    typed = TypedCommand { text: quote(line), remark_count: @notebook.transcript.last_line() }
-    @history.note(typed, @notebook.chart, @notebook.marks)
-  }
+  // Only these can be undone. Remarks are left out, since taking one back would reset the robot.
+  if command is not :draw(_) | :mark(_, _) | :unmark(_) | :fill { return Outcome { reply } }
 
-  reply
+  typed = TypedCommand { text: quote(line), remark_count: @notebook.transcript.last_line() }
+  Outcome { reply, is_change: @history.note(typed, @notebook.chart, @notebook.marks) }
 }
 
-fn Game.undo(edit self) -> Text {
+fn Game.undo(edit self) -> Outcome {
   remark_count = @notebook.transcript.last_line()
-  typed = @history.take_back() else return views.nothing_to_undo(remark_count > 0)
+  typed = @history.take_back()
+    else return Outcome { reply: views.nothing_to_undo(remark_count > 0) }
   @notebook.restore(@history.chart, @history.marks)
-  views.took_back(typed.text, remark_count > typed.remark_count)
+  Outcome { reply: views.took_back(typed.text, remark_count > typed.remark_count), is_change: true }
 }
 
 fn Game.test_chart(edit self) -> Text {

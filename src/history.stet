@@ -51,9 +51,6 @@ pub fn History.new() -> History {
   History {}
 }
 
-// This moves just when a command changes the chart or marks, or is taken back.
-pub fn History.step_count(self) -> Size { @steps.size }
-
 // The command has been remembered with the chart and marks from before it, unless it changed
 // neither.
 pub spec fn History.has_noted(
@@ -71,16 +68,16 @@ pub spec fn History.has_noted(
   }
 }
 
-// Takes in the chart and marks as a command has left them.
-pub fn History.note(edit self, take typed: TypedCommand, chart: Chart, marks: Marks) {
+// Takes in the chart and marks as a command has left them, and returns whether it changed either.
+pub fn History.note(edit self, take typed: TypedCommand, chart: Chart, marks: Marks) -> Bool {
   claim @has_noted(old self, old typed, chart, marks)
   claim @chart.has_rows_of(chart) and @marks == marks
-  claim @step_count() > old @step_count() or identical(self, old self)
+  claim result == not ((old @chart).has_rows_of(chart) and old @marks == marks)
   claim every transcript: Transcript {
     if (old self).fits(transcript) and are_fitting(marks, chart, transcript) { @fits(transcript) }
   }
 
-  if @chart.is_same_as(chart) and @marks == marks { return }
+  if @chart.is_same_as(chart) and @marks == marks { return false }
 
   @past = proof_only(@past + [Version { typed, chart: @chart, marks: @marks }])
   @steps.push(Step {
@@ -91,6 +88,7 @@ pub fn History.note(edit self, take typed: TypedCommand, chart: Chart, marks: Ma
 
   @chart = chart
   @marks = marks
+  true
 }
 
 // Goes back to before the latest command, and returns that command, or none if there are none left.

@@ -240,13 +240,12 @@ pub fn nothing_to_undo(has_remark: Bool) -> Text {
 
 const remarks_stay = "Remarks can't be unsaid, so the transcript stays."
 
-pub const clash_warning = "Your marks now clash. Type deduce to see how."
+pub table ClashNote | text: Str {
+  warning           | "Your marks now clash. Type deduce to see how."
+  reminder          | "Your marks still clash. Type deduce to see how."
+}
 
-pub fn with_clash_warning(reply: Str) -> Text { "{reply}\n{clash_warning}" }
-
-pub const clash_reminder = "Your marks still clash. Type deduce to see how."
-
-pub fn with_clash_reminder(reply: Str) -> Text { "{reply}\n{clash_reminder}" }
+pub fn with_clash_note(reply: Str, note: ClashNote) -> Text { "{reply}\n{note.text}" }
 
 pub fn clash(chart: Chart, found: Clash) -> Text {
   var lines: List<Text> = ["By line {found.line}, these can't all be right:"]
