@@ -6,12 +6,13 @@ import ./compare { Comparison }
 import ./drawing
 import ./hints { Hint }
 import ./history { History, TypedCommand }
-import ./judge { Flaw, are_right, behaves_like, judge, true_face }
+import ./judge { are_right, behaves_like, judge, true_face }
 import ./marks { are_kept, is_placed, is_rubbed_out }
 import ./notebook { Notebook }
+import ./remark { Remark }
 import ./robot { Robot }
-import ./views { ClashNote }
 import ./spoilers
+import ./views { ClashNote }
 
 pub type Status = playing | won | left
 
@@ -56,30 +57,27 @@ fn command_in(line: Str) -> Command? {
 // The answer is empty for a blank line. This is the only way to change a game from outside, so the
 // game's rules are claimed here. Each is written out in rules.stet.
 pub fn Game.answer(edit self, line: Str) -> Text {
-  spec asked = command_in(line)
-
   claim terminates
-  claim keeps_remark_rule(asked, old self, self)
-  claim keeps_chart_rule(asked, old @notebook, @notebook)
-  claim keeps_mark_rule(asked, old @notebook, @notebook)
-  claim keeps_undo_rule(asked, line, old self, self, result)
-  claim keeps_deduction_rule(asked, old self, self, result)
-  claim keeps_winning_rule(asked, old self, self, result)
-  claim keeps_losing_rule(asked, self, result)
-  claim keeps_suggestion_rule(asked, self, result)
-  claim keeps_counting_rule(asked, old self, self)
-  claim keeps_ending_rule(asked, old self, self)
 
-  // A line with a mistake in it does nothing.
-  claim if asked is none { identical(self, old self) }
-
-  // A reply ends with the note on a clash that's due, and gets none if none is.
-  claim match due_clash_note(asked, old self, self) {
-    some(note) => result.ends_with(note.text)
-    none => views.with_clash_note never called
+  // A command keeps the rules, and a line with a mistake in it does nothing.
+  claim match command_in(line) {
+    some(asked) => keeps_the_rules(asked, line, old self, self, result)
+    none => identical(self, old self)
   }
 
+  // No note on a clash is added, unless one is due.
+  claim views.with_clash_note never called
+    or (command_in(line) is some(asked) and due_clash_note(asked, old self, self) is not none)
+
   command = Command.parse(line) catch mistake { return mistake.message() }
+  @take_turn(command, line)
+}
+
+// Obeys a command, and adds any note on a clash to its reply.
+fn Game.take_turn(edit self, command: Command, line: Str) -> Text {
+  claim terminates
+  claim keeps_the_rules(command, line, old self, self, result)
+
   was_clash = @notebook.is_clash()
   Outcome { reply, is_change } = @obey(command, line)
   if not @notebook.is_clash() { return reply }
@@ -95,7 +93,7 @@ fn Game.obey(edit self, command: Command, line: Str) -> Outcome {
 
   reply: Text = match command {
     :nothing => ""
-    :tell(run) => @notebook.record(@robot.listen(run))
+    :tell(run) => @tell(run)
     :draw(change) => @notebook.draw(change)
     :chart => views.chart_report(@notebook.progress())
     :log => @notebook.log()
@@ -105,10 +103,7 @@ fn Game.obey(edit self, command: Command, line: Str) -> Outcome {
     :fill => @notebook.fill()
     :undo => return @undo()
     :apart(moods) => @notebook.tell_apart(moods)
-    :hint => {
-      @hint_count += 1
-      spoilers.hint(@robot, hints.suggest(@robot))
-    }
+    :hint => @hint()
     :test_chart => @test_chart()
     :give_up => {
       @status = :left
@@ -130,6 +125,19 @@ fn Game.obey(edit self, command: Command, line: Str) -> Outcome {
   prove is_change or @notebook.chart.has_rows_of(old @notebook.chart)
   prove if @notebook.marks == old @notebook.marks { @notebook.marks == old @history.marks }
   Outcome { reply, is_change }
+}
+
+fn Game.tell(edit self, run: List<Remark>) -> Text {
+  claim keeps_remark_rule(:tell(run), old self, self)
+
+  @notebook.record(@robot.listen(run))
+}
+
+fn Game.hint(edit self) -> Text {
+  claim keeps_suggestion_rule(:hint, self, result)
+
+  @hint_count += 1
+  spoilers.hint(@robot, hints.suggest(@robot))
 }
 
 fn Game.undo(edit self) -> Outcome {

@@ -37,6 +37,12 @@ pub fn stays_the_same(edit first: Game, edit second: Game, line: Str) -> ProofOn
 
   first_reply = first.answer(line)
   second_reply = second.answer(line)
+
+  // Only remarks bring the robots into it. Without this step, the proof takes a long search.
+  prove if command_in(line) is not some(:tell(_)) {
+    first_reply == second_reply and look_the_same(first, second)
+  }
+
   proof_only(
     first.notebook.transcript != second.notebook.transcript
       or (first_reply == second_reply and look_the_same(first, second))
