@@ -17,7 +17,7 @@ None.
    goes for what's deduced, and for any advice that's added to a reply, even to a test's.
 7. Remarks that are suggested to tell two lookalike moods apart really do. `apart` calls two moods
    one if, and only if, no way of finishing my chart could tell them apart.
-8. Whatever the game says follows from my marks really does. It finds a clash if, and only if,
+8. Whatever the game says follows from my marks really does. It reports a clash if, and only if,
    there's no explanation, and no line that changes my chart or marks leaves one unsaid.
 9. After an `undo`, my chart and marks are exactly as they were before the line that it names. It
    never lowers the number of tests or hints that a win reports.
@@ -47,11 +47,13 @@ These are the rules that neither SPEC.md nor README.md gives.
 
 ### The chart
 - An arrow may point to a mood that isn't drawn yet, and counts as blank until it is. So `fill` may
-  replace it. But `chart` shows its name, so to `undo` it isn't the same as `?`: swapping one for the
-  other is a change, and so is erasing a name that only arrows have.
-- Drawing a mood again replaces its face, and replaces its arrows only if new ones are given.
+  replace it. But `chart` shows its name, so to `undo` it isn't the same as `?`: swapping one for
+  the other is a change, and so is erasing a name that only arrows have.
+- Drawing a mood again replaces its face, and replaces its arrows only if new ones are given. It
+  keeps its row, and its marks too if the face is the same.
 - After a blank arrow or an unexpected face, the robot may be in any of the chart's moods that wear
-  the face that it showed.
+  the face that it showed. A mood is never ruled out if a walk through the chart gives the whole
+  transcript and ends there.
 - The line on a missing lookalike counts drawn moods, spare ones included. It comes just after the
   list of disagreements, or once after a line's remarks if any of their faces was unexpected.
 - For `apart`, blanks don't count once a run has led both moods to the same drawn mood. Two blank
@@ -67,8 +69,8 @@ These are the rules that neither SPEC.md nor README.md gives.
 - A test doesn't show the face that the robot would really wear. The player has to say the run.
 - If a test counts and is lost, its runs are followed by these lines, in order:
   - how to use the runs, if there are several, even if they're spelled the same;
-  - the undrawn moods that `chart` lists, if the chart has no answer for some run, even those that no
-    run meets;
+  - the undrawn moods that `chart` lists, if the chart has no answer for some run, even those that
+    no run meets;
   - the disagreements with the transcript that `chart` lists, if any, and any missing lookalike.
 - Remarks, tests and hints are unlimited, and a win reports how many were used. All else is free,
   and so is a test of a chart that lacks the robot's present face.
@@ -79,7 +81,9 @@ These are the rules that neither SPEC.md nor README.md gives.
   zeros in front of it don't matter. Replies list lines in order, once each.
 - A mark is refused for the first of these: a wrong form, a name that's refused, an undrawn mood,
   and then the first line typed that doesn't exist yet or, when marking, wears another face.
-- `deduce` and `fill` go in the chart's order, and good, bad, joke within a mood.
+  So every mark is at a line that exists, and names a drawn mood that wears that line's face.
+- `deduce` and `fill` go in the chart's order, and good, bad, joke within a mood. `deduce` lists an
+  arrow once, and `fill` shows each mood that it changed.
 - A clash's list has marks in line order, then arrows in the chart's order. It needn't be the
   shortest such list.
 - Word of a clash always ends its reply, after any count of marks that a drawing rubbed out and any

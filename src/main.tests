@@ -83,29 +83,53 @@ test "bad options are refused" with scenarios {
 
 const readme: [u8] = embed "../README.md"
 
-test "the games in README.md play as they're shown there" with scenarios {
-  (opening, last_command) = each(
-    ("where `>` marks what's typed", "test"),
-    ("another game with `--seed 7`", "deduce"),
-    ("a third game with `--seed 7`", "log"),
-  )
-  (_, some(rest)) =
-    readme.utf8_lossy().cut_text("{opening}:\n\n") else panic("README.md shows a game")
-  var typed = "", shown = ""
-  for line in rest.lines() {
+data ShownGame { options: Text, typed: Text = "", replies: Text = "" }
+
+// A game begins at a `$` prompt, and has all the indented blocks from there to the next one.
+fn games_in_readme() -> List<ShownGame> {
+  var games = List<ShownGame>(), is_in_block = false
+  for line in readme.utf8_lossy().lines() {
+    if line.strip_prefix("    $ tmp/main ") is some(options) {
+      games.push(ShownGame { options })
+      continue
+    }
+
+    if games.is_empty() { continue }
+
+    edit game = games[games.size - 1]
+    if not line.is_empty() { is_in_block = line.starts_with("    ") }
     if line.strip_prefix("    > ") is some(command) {
-      typed.add("{command}\n")
-    } else if line.is_empty() or line.starts_with("    ") {
-      shown.add("{line.trim_prefix("    ")}\n")
-    } else {
-      break
+      game.typed.add("{command}\n")
+    } else if is_in_block {
+      game.replies.add("{line.trim_prefix("    ")}\n")
     }
   }
 
-  expect typed.ends_with("{last_command}\n")
+  games
+}
+
+test "the games in README.md play as they're shown there" with scenarios {
+  games = games_in_readme()
+  expect games.map(game => game.typed.lines().last() else "") == ["test", "deduce", "log"]
+  expect games[0].replies.contains("You win!")
+
+  ShownGame { options, typed, replies } = games[each(0..3)]
   with_tool(() => {
-    welcome = run_command("--seed 7", input: "").stdout
-    expect run_command("--seed 7", input: typed).stdout == welcome + shown
+    welcome = run_command(options, input: "").stdout
+    expect run_command(options, input: typed).stdout == welcome + replies
+  })
+}
+
+test "the commands in README.md start the games that it says they do" with scenarios {
+  (command, shown) = each(
+    ("tmp/main", "It has 4 moods"),
+    ("tmp/main --moods 6 --seed 12", "It has 6 moods"),
+    ("$ tmp/main --moods 3 --seed 1", "   0        ~~~"),
+  )
+  expect readme.utf8_lossy().lines().has("    {command}")
+  options = command.trim_prefix("$ ").trim_prefix("tmp/main").trim()
+  with_tool(() => {
+    expect run_command(options, input: "").stdout.contains(shown)
   })
 }
 

@@ -124,6 +124,16 @@ test "one wrong arrow loses, and the printed run shows a face other than the pri
   expect not prediction.contains("on {robot.face()},")
 }
 
+test "a run shows up a mood that only looks like one on the chart" {
+  var game = game_after(["good bad"])
+  expect game.answer("mood dreamy -~- dreamy flat dreamy")
+    == "dreamy wears -~-   good -> dreamy   bad -> flat   joke -> dreamy"
+  expect game.answer("mood flat --- ? ? dreamy")
+    == "flat wears ---   good -> ?   bad -> ?   joke -> dreamy"
+  expect game.answer("test")
+    == "Not yet. From flat, your chart ends this run on -~-, and the robot won't:\n  joke good"
+}
+
 test "each mood that the robot could be in gets its own run" {
   var game = stoic_game()
   expect play(edit game, ["mood a --- a b a", "mood b --- a c b", "mood c ~~~", "test"]) == """
