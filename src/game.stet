@@ -121,6 +121,8 @@ fn Game.obey(edit self, command: Command, line: Str) -> Outcome {
 
   typed = TypedCommand { text: quote(line), remark_count: @notebook.transcript.last_line() }
   is_change = @history.note(typed, @notebook.chart, @notebook.marks)
+
+  // The history compared its own copy, which was the same as the notebook before the command.
   prove is_change or @notebook.marks == old @notebook.marks
   prove is_change or @notebook.chart.has_rows_of(old @notebook.chart)
   prove if @notebook.marks == old @notebook.marks { @notebook.marks == old @history.marks }
